@@ -1,0 +1,47 @@
+// Circular orbits.
+import vectors { vec3 }
+import ./earth { Vector }
+
+// The Earth's gravity, in km³/s², and the part of it that comes from the equator's bulge.
+const gravity = 398_600.4418
+const j2 = 0.00108263
+
+// An orbit as its owner gives it. The angles are in degrees.
+pub data Elements {
+  altitude: F64,  // Kilometers above the equator.
+  inclination: F64,
+  node: F64,   // The right ascension at which it crosses the equator northward, at `epoch`.
+  phase: F64,  // How far the satellite is past that crossing, at `epoch`.
+  epoch: Int,
+}
+
+// The rates are in radians a second.
+pub type Orbit { elements: Elements, radius: F64, phase_rate: F64, node_rate: F64 }
+
+// The bulge swings a low orbit around by up to 9° a day, so a month's forecast can't leave it out.
+pub fn Orbit.new(elements: Elements) -> Orbit {
+  radius = earth.radius + elements.altitude
+  mean_motion = (gravity / radius.powi(3)).sqrt()
+  bulge = 1.5 * j2 * (earth.radius / radius).powi(2)
+  cosine = elements.inclination.to_radians().cos()
+  Orbit {
+    elements,
+    radius,
+    phase_rate: mean_motion * (1.0 + bulge * (4.0 * cosine * cosine - 1.0)),
+    node_rate: -mean_motion * bulge * cosine,
+  }
+}
+
+pub fn Orbit.position(self, second: Int) -> Vector {
+  elapsed = F64(second) - F64(@elements.epoch)
+  phase = @elements.phase.to_radians() + @phase_rate * elapsed
+  node = @elements.node.to_radians() + @node_rate * elapsed
+  tilt = @elements.inclination.to_radians()
+  from_node = vec3(phase.cos(), phase.sin() * tilt.cos(), phase.sin() * tilt.sin())
+  earth.turn_east(from_node.scale(@radius), node - earth.sidereal_angle(second))
+}
+
+// No one on the ground sees the satellite move faster than this many kilometers a second.
+pub fn Orbit.speed_limit(self) -> F64 {
+  @radius * (@phase_rate + (@node_rate - earth.spin_rate).abs())
+}

@@ -1,0 +1,37 @@
+import ./clock
+import ./helpers { is_near }
+
+fn circle(altitude: F64, inclination: F64) -> Orbit {
+  Orbit(Elements { altitude, inclination, node: 0.0, phase: 0.0, epoch: 0 })
+}
+
+fn degrees_a_day(rate: F64) -> F64 { rate.to_degrees() * F64(clock.day) }
+
+test "the space station goes around 15.5 times a day, and its orbit drifts 5° west" {
+  station = circle(418.0, 51.64)
+  expect is_near(degrees_a_day(station.phase_rate) / 360.0, 15.5, 0.01)
+  expect is_near(degrees_a_day(station.node_rate), -4.95, 0.02)
+}
+
+test "Landsat's orbit keeps pace with the Sun" {
+  expect is_near(degrees_a_day(circle(700.0, 98.2).node_rate), 360.0 / 365.25, 0.003)
+}
+
+test "a geostationary satellite stays over one spot" {
+  parked = circle(35_788.0, 0.0)
+  expect (parked.position(each(1..=24) * clock.hour) - parked.position(0)).length() < 5.0
+}
+
+test "at its epoch, the satellite is where the elements put it" {
+  epoch = 1_800_000_000
+  node = earth.sidereal_angle(epoch).to_degrees()  // Over longitude 0.
+  orbit = Orbit(Elements { altitude: 500.0, inclination: 30.0, node, phase: 90.0, epoch })
+  expected = vec3(0.0, 0.75.sqrt(), 0.5).scale(6878.137)  // Over 30° north, 90° east.
+  expect (orbit.position(epoch) - expected).length() < 0.001
+}
+
+test "no satellite beats its speed limit" (above_100: u16, inclination: u8, second: u32) {
+  orbit = circle(100.0 + F64(above_100), F64(inclination))
+  moved = orbit.position(Int(second) + 1) - orbit.position(second)
+  expect moved.length() <= orbit.speed_limit()
+}
