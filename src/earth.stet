@@ -4,6 +4,7 @@
 // longitude 0 on the equator, and z to the north pole.
 import vectors { Vec3, vec3 }
 import ./clock
+import ./compass
 
 pub type Vector = Vec3<F64>
 
@@ -58,9 +59,8 @@ pub fn Site.look_at(self, target: Vector) -> SkyPoint { @look_along(target - @po
 
 pub fn Site.look_along(self, direction: Vector) -> SkyPoint {
   (east, north) = (direction.dot(@east), direction.dot(@north))
-  bearing = east.atan2(north).to_degrees()
   SkyPoint {
-    azimuth: if bearing < 0.0 { bearing + 360.0 } else { bearing },
+    azimuth: compass.normalize(east.atan2(north).to_degrees()),
     elevation: direction.dot(@up).atan2((east * east + north * north).sqrt()).to_degrees(),
   }
 }

@@ -1,0 +1,28 @@
+// The rooftops and trees around the yard.
+import ./compass
+
+// The skyline is `height` degrees high in this direction. `label` names what's there, or is empty.
+pub data Corner { azimuth: F64, height: F64, label: Text = "" }
+
+// Straight lines join the corners, all the way around. With no corners, the horizon is open.
+pub type Skyline { pub readonly corners: List<Corner> }
+
+// Corners that share a direction keep their order, and make an upright wall.
+pub fn Skyline.new(corners: [Corner]) -> Skyline {
+  Skyline { corners: corners.sorted_by(corner => corner.azimuth) }
+}
+
+pub fn Skyline.height_at(self, direction: F64) -> F64 {
+  if @corners.is_empty() { return 0.0 }
+  azimuth = compass.normalize(direction)
+  next = @corners.partition_point(corner => corner.azimuth <= azimuth)
+  (left, left_height) = @unrolled(next - 1)
+  (right, right_height) = @unrolled(next)
+  left_height + (right_height - left_height) * ((azimuth - left) / (right - left))
+}
+
+// Returns a corner's azimuth and height, counting on past either end of the list into another turn.
+fn Skyline.unrolled(self, index: Int) -> (F64, F64) {
+  corner = @corners[index.floor_mod(@corners.size)]
+  (corner.azimuth + 360.0 * F64(index.floor_div(@corners.size)), corner.height)
+}
