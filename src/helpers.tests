@@ -1,4 +1,8 @@
 import time
+import ./earth { Site }
+import ./orbit { Elements, Orbit }
+import ./sky { Sky, Track }
+import ./skyline { Corner, Skyline }
 
 // Returns the second that an RFC 3339 time names.
 pub fn at(text: Str) -> Int {
@@ -7,4 +11,44 @@ pub fn at(text: Str) -> Int {
 
 pub fn is_near(value: F64, expected: F64, tolerance: F64 = 0.000001) -> Bool {
   (value - expected).abs() <= tolerance
+}
+
+// A satellite that follows the equator, and is straight over a yard at 0° north, 0° east at `when`.
+pub fn overhead_at(when: Str, fence: F64 = 0.0, altitude: F64 = 500.0) -> Track {
+  epoch = at(when)
+  node = earth.sidereal_angle(epoch).to_degrees()
+  Track {
+    sky: Sky {
+      site: Site(0.0, 0.0),
+      skyline: Skyline([Corner { azimuth: 0.0, height: fence }]),
+      dark_depth: 6.0,
+    },
+    orbit: Orbit(Elements { altitude, inclination: 0.0, node, phase: 0.0, epoch }),
+  }
+}
+
+pub type Latitude = Int where -90 <= it <= 90
+pub type HalfTurn = Int where 0 <= it <= 180
+
+// Whole numbers from which a test can generate any satellite over any latitude.
+pub data AnyTrack {
+  latitude: Latitude,
+  above_100: u16,
+  inclination: HalfTurn,
+  node: HalfTurn,
+  phase: HalfTurn,
+}
+
+pub fn AnyTrack.track(self) -> Track {
+  slope = Skyline([Corner { azimuth: 0.0, height: 40.0 }, Corner { azimuth: 180.0, height: 0.0 }])
+  Track {
+    sky: Sky { site: Site(F64(@latitude), 0.0), skyline: slope, dark_depth: 6.0 },
+    orbit: Orbit(Elements {
+      altitude: 100.0 + F64(@above_100),
+      inclination: F64(@inclination),
+      node: F64(2 * @node),
+      phase: F64(2 * @phase),
+      epoch: 0,
+    }),
+  }
 }
