@@ -3,3 +3,10 @@
 pub const minute = 60
 pub const hour = 60 * minute
 pub const day = 24 * hour
+
+// The seconds from `start` up to, but not including, `end`.
+pub data Span { start: Int, end: Int }
+
+pub fn Span.size(self) -> Int { @end - @start }
+
+pub fn Span.has(self, second: Int) -> Bool { @start <= second < @end }

@@ -1,0 +1,143 @@
+// Finds a satellite's passes, and the second at which each one's look changes. Nothing here knows
+// about dates or the screen, so neither midnight nor a zoom can cut or move a pass.
+import ./clock { Span }
+import ./sky { Sight, Track }
+
+// A part of a pass during which the satellite looks the same.
+pub data Stretch { span: Span, sight: Sight }
+
+pub spec fn Stretch.is_true_to(self, track: Track) -> Bool {
+  every second in @span.start..@span.end { track.sight(second) == @sight }
+}
+
+pub spec fn Stretch.follows(self, earlier: Stretch) -> Bool {
+  @span.start == earlier.span.end and @sight != earlier.sight
+}
+
+// One trip across the sky, from horizon to horizon.
+pub type Pass { pub readonly span: Span, pub readonly stretches: List<Stretch> }
+  // The stretches fill the pass with no gap or overlap, and each differs from the one before.
+  claim @span.start < @span.end and @stretches.size > 0
+  claim @stretches[0].span.start == @span.start
+  claim @stretches[@stretches.size - 1].span.end == @span.end
+  claim every stretch in @stretches { stretch.span.start < stretch.span.end }
+  claim every i in 1..@stretches.size { @stretches[i].follows(@stretches[i - 1]) }
+
+// Every second of the pass is recorded as it looks from the yard.
+pub spec fn Pass.is_true_to(self, track: Track) -> Bool {
+  every stretch in @stretches { stretch.is_true_to(track) }
+}
+
+// The search may leap as far as `seconds_down` says. This rests on trigonometry, so it's tested.
+pub spec fn can_leap(track: Track, window: Span) -> Bool {
+  every from in window.start..window.end {
+    every second in from..window.end {
+      if track.sight(from) is none and second < from + track.seconds_down(from) {
+        track.sight(second) is none
+      }
+    }
+  }
+}
+
+// Returns the passes within `window`, in order. One that crosses an end of it is cut there.
+pub fn find(track: Track, window: Span) -> List<Pass> {
+  claim every pass in result { pass.is_true_to(track) }
+
+  // No pass is split: each goes on until the satellite has set, and the next begins after that.
+  claim every pass in result {
+    pass.span.end == window.end or track.sight(pass.span.end) is none
+  }
+
+  claim every i in 1..result.size { result[i - 1].span.end < result[i].span.start }
+
+  // No second is missed.
+  claim if can_leap(track, window) {
+    every second in window.start..window.end {
+      if track.sight(second) is not none {
+        any pass in result { pass.span.has(second) }
+      }
+    }
+  }
+
+  var found = List<Pass>(), now = window.start
+  while now < window.end {
+    invariant window.start <= now
+    invariant every pass in found { pass.is_true_to(track) }
+    invariant every pass in found { pass.span.end <= now }
+    invariant every pass in found {
+      pass.span.end == window.end or track.sight(pass.span.end) is none
+    }
+
+    invariant every i in 1..found.size { found[i - 1].span.end < found[i].span.start }
+    invariant if can_leap(track, window) {
+      every second in window.start..min(now, window.end) {
+        if track.sight(second) is not none {
+          any pass in found { pass.span.has(second) }
+        }
+      }
+    }
+
+    if follow(track, Span { start: now, end: window.end }) is some(pass) {
+      now = pass.span.end
+      found.push(pass)
+    } else {
+      now += track.seconds_down(now)
+    }
+  }
+
+  found
+}
+
+// Follows the satellite from the start of `window` until it sets. Returns none if it isn't up.
+fn follow(track: Track, window: Span) -> Pass? {
+  require window.start < window.end
+
+  claim (result is none) == (track.sight(window.start) is none)
+  claim if result is some(pass) {
+    pass.is_true_to(track)
+      and pass.span.start == window.start
+      and pass.span.end <= window.end
+      and (pass.span.end == window.end or track.sight(pass.span.end) is none)
+  }
+
+  var stretches = List<Stretch>(), now = window.start
+  while now < window.end and track.sight(now) is some(sight) {
+    invariant window.start <= now <= window.end
+    invariant if stretches.is_empty() {
+      now == window.start
+    } else {
+      track.sight(window.start) is not none
+        and stretches[0].span.start == window.start
+        and stretches[stretches.size - 1].span.end == now
+        and window.start < now
+        and (now == window.end or track.sight(now) != stretches[stretches.size - 1].sight)
+    }
+
+    invariant every stretch in stretches { stretch.span.start < stretch.span.end }
+    invariant every stretch in stretches { stretch.is_true_to(track) }
+    invariant every i in 1..stretches.size { stretches[i].follows(stretches[i - 1]) }
+
+    end = next_change(track, Span { start: now, end: window.end })
+    stretches.push(Stretch { span: Span { start: now, end }, sight })
+    now = end
+  }
+
+  if stretches.is_empty() { return none }
+  Pass { span: Span { start: window.start, end: now }, stretches }
+}
+
+// Returns the first second in `window` that looks different from its start, or else its end.
+fn next_change(track: Track, window: Span) -> Int {
+  require window.start < window.end
+
+  claim window.start < result <= window.end
+  claim every second in window.start..result { track.sight(second) == track.sight(window.start) }
+  claim result == window.end or track.sight(result) != track.sight(window.start)
+
+  first = track.sight(window.start)
+  for second in window.start..window.end {
+    if track.sight(second) != first { return second }
+  }
+
+  window.end
+}
