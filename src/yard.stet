@@ -1,0 +1,158 @@
+// Reads the file in which the user describes her yard and her satellites.
+import time
+import tzdata
+import zone { Zone }
+import ./compass
+import ./earth { Site }
+import ./orbit { Elements, Orbit }
+import ./sky { Sky, Track }
+import ./skyline { Corner, Skyline }
+
+// The end of civil twilight.
+const usual_dark_depth = 6.0
+
+pub data Satellite { name: Text, orbit: Orbit }
+
+pub data Yard { sky: Sky, longitude: F64, zone: Zone, satellites: List<Satellite> }
+
+pub fn Yard.track(self, satellite: Size) -> Track {
+  Track { sky: @sky, orbit: @satellites[satellite].orbit }
+}
+
+// `line` is none if the mistake is a line that's missing.
+pub data Mistake { line: Int?, message: Text }
+
+type BadLine { message: Text }
+
+// Nothing orbits below 100 km, where the air ends, or beyond the reach of the Earth's gravity.
+table Quantity | low: F64 | high: F64 {
+  latitude     | -90.0    | 90.0
+  longitude    | -180.0   | 180.0
+  dark         | 0.0      | 90.0
+  direction    | 0.0      | 360.0
+  height       | 0.0      | 90.0
+  altitude     | 100.0    | 1_500_000.0
+  inclination  | 0.0      | 180.0
+  node         | -360.0   | 360.0
+  phase        | -360.0   | 360.0
+}
+
+const orbit_keys = ["altitude", "inclination", "node", "phase", "epoch"]
+
+// What the lines so far have said.
+type Draft {
+  location: (F64, F64)? = none,
+  zone: Zone? = none,
+  dark_depth: F64? = none,
+  corners: List<Corner> = [],
+  satellites: List<Satellite> = [],
+}
+
+pub fn parse(text: Str) -> Yard {
+  var draft = Draft {}
+  for index, line in text.trim_prefix("\u{feff}").lines() {
+    (content, _comment) = line.cut('#')
+    draft.read(content.words().list()) catch e {
+      fail Mistake { line: index + 1, message: e.message }
+    }
+  }
+
+  (latitude, longitude) = draft.location else fail missing("location")
+  local_zone = draft.zone else fail missing("zone")
+  if draft.satellites.is_empty() { fail missing("satellite") }
+  Yard {
+    sky: Sky {
+      site: Site(latitude, longitude),
+      skyline: Skyline(draft.corners),
+      dark_depth: draft.dark_depth else usual_dark_depth,
+    },
+    longitude,
+    zone: local_zone,
+    satellites: draft.satellites,
+  }
+}
+
+fn Draft.read(edit self, words: [Str]) {
+  keyword = words.first() else return
+  rest = words[1..]
+  match keyword {
+    "location" => {
+      [north, east] = rest else fail expected("location LATITUDE LONGITUDE")
+      if @location is not none { fail repeated(keyword) }
+      @location = (number(:latitude, north), number(:longitude, east))
+    }
+    "zone" => {
+      [name] = rest else fail expected("zone NAME")
+      if @zone is not none { fail repeated(keyword) }
+      @zone = tzdata.load(name) else fail expected("a time zone such as Europe/Oslo, not {name}")
+    }
+    "dark" => {
+      [depth] = rest else fail expected("dark DEGREES")
+      if @dark_depth is not none { fail repeated(keyword) }
+      @dark_depth = number(:dark, depth)
+    }
+    "skyline" => @corners.push(read_corner(rest))
+    "satellite" => {
+      satellite = read_satellite(rest)
+      if @satellites.any(other => other.name == satellite.name) { fail repeated(satellite.name) }
+      @satellites.push(satellite)
+    }
+    else => fail expected("location, zone, dark, skyline or satellite, not {keyword}")
+  }
+}
+
+fn read_corner(words: [Str]) -> Corner {
+  [direction, height, ..] = words else fail expected("skyline DIRECTION HEIGHT")
+
+  // A number after the height is more likely to be a second corner than a name.
+  if words.get(2) is some(word) and word.to_float() is not none {
+    fail expected("one direction and one height on each skyline line")
+  }
+
+  Corner {
+    azimuth: compass.from_name(direction) else number(:direction, direction),
+    height: number(:height, height),
+    label: words[2..].join(" "),
+  }
+}
+
+fn read_satellite(words: [Str]) -> Satellite {
+  name_size = words.find_where(word => word.has('=')) else words.size
+  if name_size == 0 { fail expected("the satellite's name") }
+
+  var values = Map<Text, Text>()
+  for word in words[name_size..] {
+    (key, some(value)) = word.cut('=') else fail expected("KEY=VALUE, not {word}")
+    if not orbit_keys.has(key) { fail expected("one of {orbit_keys.join(", ")}, not {key}") }
+    if values.has(key) { fail repeated(key) }
+    values[key] = value
+  }
+
+  if orbit_keys.first_where(key => not values.has(key)) is some(absent) {
+    fail BadLine { message: "the satellite has no {absent}" }
+  }
+
+  epoch = time.parse(values["epoch"]) else fail expected("an epoch such as 2027-01-01T00:00:00Z")
+  elements = Elements {
+    altitude: number(:altitude, values["altitude"]),
+    inclination: number(:inclination, values["inclination"]),
+    node: number(:node, values["node"]),
+    phase: number(:phase, values["phase"]),
+    epoch: epoch.seconds(),
+  }
+
+  Satellite { name: words[..name_size].join(" "), orbit: Orbit(elements) }
+}
+
+fn number(quantity: Quantity, word: Str) -> F64 {
+  if word.to_float() is some(value) and quantity.low <= value <= quantity.high { return value }
+  fail BadLine {
+    message: "{quantity.name} must be from {quantity.low} to {quantity.high}, not {word}",
+  }
+}
+
+fn expected(what: Str) -> BadLine { BadLine { message: "expected {what}" } }
+
+fn repeated(what: Str) -> BadLine { BadLine { message: "{what} is given twice" } }
+
+fn missing(keyword: Str) -> Mistake { Mistake { line: none, message: "there's no {keyword} line" } }

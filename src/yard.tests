@@ -1,0 +1,72 @@
+import ./helpers { at }
+
+const place = "location 40 -105.5\nzone America/Denver\n"
+
+const station =
+  "satellite Space Station phase=4 altitude=420 inclination=51.6 node=-3 epoch=2027-01-01T00:00:00Z"
+
+fn complaint(text: Str) -> Text {
+  _ = parse(text) catch e { return "{e.line else 0}: {e.message}" }
+  "accepted"
+}
+
+test "every line of a file is read" {
+  read = parse(
+    "\u{feff}# Mine\r\n{place}\ndark 12 # deep\nskyline sw 30 old oak\nskyline 10 5\n{station}"
+  )
+  corners = [
+    Corner { azimuth: 10.0, height: 5.0 },
+    Corner { azimuth: 225.0, height: 30.0, label: "old oak" },
+  ]
+  expect read.sky == Sky { site: Site(40.0, -105.5), skyline: Skyline(corners), dark_depth: 12.0 }
+  expect read.zone.name() == "America/Denver"
+
+  epoch = at("2027-01-01T00:00:00Z")
+  elements = Elements { altitude: 420.0, inclination: 51.6, node: -3.0, phase: 4.0, epoch }
+  expect read.satellites == [Satellite { name: "Space Station", orbit: Orbit(elements) }]
+}
+
+test "only the skyline and the darkness may be left out" {
+  expect parse(place + station).sky.dark_depth == 6.0
+  expect complaint("") == "0: there's no location line"
+  expect complaint("location 0 0") == "0: there's no zone line"
+  expect complaint(place) == "0: there's no satellite line"
+}
+
+test "a mistake is reported with its line" {
+  expect complaint("\nlocation 91 0") == "2: latitude must be from -90 to 90, not 91"
+  expect complaint("location 0 nan") == "1: longitude must be from -180 to 180, not nan"
+  expect complaint("location 40 N 105 W") == "1: expected location LATITUDE LONGITUDE"
+  expect complaint("zone Mars") == "1: expected a time zone such as Europe/Oslo, not Mars"
+  expect complaint("dark -6") == "1: dark must be from 0 to 90, not -6"
+  expect complaint("skyline up 5") == "1: direction must be from 0 to 360, not up"
+  expect complaint("skyline N 95") == "1: height must be from 0 to 90, not 95"
+  expect complaint("skyline N") == "1: expected skyline DIRECTION HEIGHT"
+  expect complaint("skyline 0 5 90 20")
+    == "1: expected one direction and one height on each skyline line"
+  expect complaint("tree N 5") == "1: expected location, zone, dark, skyline or satellite, not tree"
+}
+
+test "an orbit has to be whole" {
+  expect complaint("satellite altitude=420") == "1: expected the satellite's name"
+  expect complaint("satellite A altitude=420") == "1: the satellite has no inclination"
+  expect complaint("satellite A altitude=420 km") == "1: expected KEY=VALUE, not km"
+  expect complaint("{station} tilt=3").ends_with("phase, epoch, not tilt")
+  expect complaint(station.replace("420", "42"))
+    == "1: altitude must be from 100 to 1500000, not 42"
+  expect complaint(station.replace("Z", "")) == "1: expected an epoch such as 2027-01-01T00:00:00Z"
+}
+
+test "nothing may be given twice" {
+  expect complaint(place + place) == "3: location is given twice"
+  expect complaint(place + "zone UTC") == "3: zone is given twice"
+  expect complaint("dark 6\ndark 6") == "2: dark is given twice"
+  expect complaint("{station} node=1") == "1: node is given twice"
+  expect complaint("{station}\n{station}") == "2: Space Station is given twice"
+}
+
+test "a stray line is accepted or blamed, and never panics" (keyword: u8, rest: Text) {
+  keywords = ["location", "zone", "dark", "skyline", "satellite"]
+  answer = complaint("{place}{station}\n{keywords[keyword % 5]} {rest.replace("\n", " ")}")
+  expect answer == "accepted" or answer.starts_with("4: ")
+}
