@@ -10,3 +10,5 @@ pub data Span { start: Int, end: Int }
 pub fn Span.size(self) -> Int { @end - @start }
 
 pub fn Span.has(self, second: Int) -> Bool { @start <= second < @end }
+
+pub fn Span.overlaps(self, other: Span) -> Bool { max(@start, other.start) < min(@end, other.end) }

@@ -1,8 +1,10 @@
 import time
 import ./earth { Site }
+import ./month { Month }
 import ./orbit { Elements, Orbit }
 import ./sky { Sky, Track }
 import ./skyline { Corner, Skyline }
+import ./yard
 
 // Returns the second that an RFC 3339 time names.
 pub fn at(text: Str) -> Int {
@@ -51,4 +53,18 @@ pub fn AnyTrack.track(self) -> Track {
       epoch: 0,
     }),
   }
+}
+
+pub const backyard_file: Str = embed "../examples/backyard.txt"
+
+// A yard with a 20° fence, and a satellite that's overhead as 20 March 2027 ends.
+pub const midnight_file = """
+  location 0 0
+  zone UTC
+  skyline N 20 fence
+  satellite Owl altitude=500 inclination=0 node=178.2 phase=0 epoch=2027-03-21T00:00:00Z
+  """
+
+pub fn month_of(file: Str, first: Str) -> Month {
+  Month(yard.parse(file), time.Date.parse(first) else panic("not a date: {first}"))
 }

@@ -1,0 +1,112 @@
+// A month of nights, with the passes of each. It's worked out once, and then only read.
+import cores
+import time { Date, TimeOfDay }
+import zone { LocalTime }
+import ./clock { Span }
+import ./passes { Pass }
+import ./sky { Sky }
+import ./yard { Yard }
+
+pub const night_count = 31
+
+// The Sun is looked at once a minute, in which it sinks by less than this many degrees.
+const sunset_margin = 0.3
+
+// The whole month has to fit in the calendar.
+pub type FirstNight = Date where 1 <= it.year <= 9998, "must be in the years 1 to 9998"
+
+pub data Night {
+  date: Date,            // The date of its evening.
+  span: Span,            // From noon to noon, by the Sun.
+  sun_down: Span?,       // From just before sunset to just after sunrise, if the Sun sets.
+  flyovers: List<Size>,  // The positions in `Month.flyovers` of those that overlap `sun_down`.
+}
+
+// A pass, with its satellite's position in the yard's list.
+pub data Flyover { satellite: Size, pass: Pass }
+
+pub type Month {
+  pub readonly yard: Yard,
+  pub readonly nights: List<Night>,
+  pub readonly flyovers: List<Flyover>,  // In the order that they rise.
+}
+
+pub fn Month.new(take home: Yard, first: FirstNight) -> Month {
+  start = solar_noon(home, first)
+
+  // A day more at each end finds the rise and set of a pass that's under way there.
+  window = Span { start: start - clock.day, end: start + (night_count + 1) * clock.day }
+  flyovers = find_flyovers(home, window)
+  nights = List.filled_by(night_count, index => {
+    span = day_from(start + index * clock.day)
+    sun_down = find_sun_down(home.sky, span)
+    Night {
+      date: days_after(first, index),
+      span,
+      sun_down,
+      flyovers: if sun_down is some(hours) { up_during(flyovers, hours) } else { [] },
+    }
+  })
+
+  Month { yard: home, nights, flyovers }
+}
+
+// Returns the date of the night that's under way at `now`, or by day, of the one that's coming.
+pub fn tonight(home: Yard, now: Int) -> Date {
+  var date = days_after(home.zone.to_local(Moment.from_seconds(now)).date, -2)
+  loop {
+    span = day_from(solar_noon(home, date))
+    if now < (find_sun_down(home.sky, span) else span).end { return date }
+    date = days_after(date, 1)
+  }
+}
+
+fn find_flyovers(home: Yard, window: Span) -> List<Flyover> {
+  tracks = List.filled_by(home.satellites.size, satellite => home.track(satellite))
+  var flyovers = List<Flyover>()
+  for satellite, found in cores.map(tracks, track => passes.find(track, window)) {
+    for pass in found { flyovers.push(Flyover { satellite, pass }) }
+  }
+
+  flyovers.sort_by_int(flyover => flyover.pass.span.start)
+  flyovers
+}
+
+fn up_during(flyovers: [Flyover], hours: Span) -> List<Size> {
+  var found = List<Size>()
+  for index, flyover in flyovers {
+    if flyover.pass.span.overlaps(hours) { found.push(index) }
+  }
+
+  found
+}
+
+// Returns the yard's mean solar noon that's nearest to noon on its clocks. Dividing nights there
+// keeps each one whole and 24 hours long, whatever the time zone does.
+fn solar_noon(home: Yard, date: Date) -> Int {
+  noon = LocalTime { date, time: TimeOfDay { hour: 12, minute: 0, second: 0, ms: 0 } }
+  by_clock = match home.zone.to_moment(noon) {
+    :unique(moment) | :ambiguous(moment, _) | :skipped(_, moment) => moment.seconds()
+  }
+
+  turned = (180.0 - home.longitude) / 360.0 * F64(clock.day)
+  in_utc_day = turned.round().to_int() else panic("a longitude is finite")
+  in_utc_day + (by_clock - in_utc_day + clock.day / 2).floor_div(clock.day) * clock.day
+}
+
+fn find_sun_down(overhead: Sky, span: Span) -> Span? {
+  var found: Span? = none
+  for second in span.start..span.end by clock.minute {
+    if overhead.sun_elevation(second) < sunset_margin {
+      found = Span { start: found?.start else second, end: second + clock.minute }
+    }
+  }
+
+  found
+}
+
+fn day_from(start: Int) -> Span { Span { start, end: start + clock.day } }
+
+fn days_after(date: Date, days: Int) -> Date {
+  date.plus_days(days) else panic("the date is far from the ends of the calendar")
+}

@@ -1,0 +1,64 @@
+import ./helpers { at, backyard_file, midnight_file, month_of }
+
+fn moved(location: Str, zone_name: Str) -> Text {
+  backyard_file.replace("40.015 -105.270", location).replace("America/Denver", zone_name)
+}
+
+// Returns the date of the night, for each listing of a pass that's up at `second`.
+fn Month.listings(self, second: Int) -> List<Text> {
+  @nights.flat_map(night => {
+    night.flyovers.filter(index => @flyovers[index].pass.span.has(second)).map(_ => "{night.date}")
+  })
+}
+
+test "a pass across midnight is listed once, under its evening" {
+  march = month_of(midnight_file, each("2027-03-20", "2027-03-01", "2027-02-18"))
+  expect march.listings(at("2027-03-20T23:55:00Z")) == ["2027-03-20"]
+  expect march.listings(at("2027-03-21T00:05:00Z")) == ["2027-03-20"]
+}
+
+test "a night's passes are the same whenever the month starts" {
+  (early, late) = (month_of(backyard_file, "2027-01-01"), month_of(backyard_file, "2027-01-31"))
+  expect early.nights[30].flyovers.size > 5
+  expect early.nights[30].flyovers.map(index => early.flyovers[index])
+    == late.nights[0].flyovers.map(index => late.flyovers[index])
+}
+
+test "every visible stretch is in a night that lists it, anywhere on Earth" {
+  place = each("40 -105", "-36.8 174.8", "69.6 19", "90 0", "-90 0", "0 180", "0 -180")
+  found = month_of(moved(place, "UTC"), each("2027-03-01", "2027-12-01"))
+  for index, flyover in found.flyovers {
+    for stretch in flyover.pass.stretches.filter(part => part.sight == :visible) {
+      for night in found.nights {
+        if night.span.overlaps(stretch.span) {
+          expect night.flyovers.count(listed => listed == index) == 1
+        }
+      }
+    }
+  }
+}
+
+test "a night has its evening's date, across a clock change and by the date line" {
+  file = each(
+    backyard_file,
+    moved("1.9 -157.4", "Pacific/Kiritimati"),
+    moved("39.5 76", "Asia/Shanghai"),
+  )
+  march = month_of(file, "2027-03-01")
+  for night in march.nights {
+    sunset = night.sun_down?.start else panic("the Sun sets")
+    expect march.yard.zone.to_local(Moment.from_seconds(sunset)).date == night.date
+  }
+}
+
+test "the midnight sun leaves no night, and the polar night lasts from noon to noon" {
+  svalbard = moved("78.2 15.6", "Europe/Oslo")
+  expect month_of(svalbard, "2027-06-01").nights.all(night => night.flyovers.is_empty())
+  expect month_of(svalbard, "2027-12-01").nights.all(night => night.sun_down == night.span)
+}
+
+test "tonight is last evening's night until sunrise" {
+  home = yard.parse(backyard_file)
+  expect "{tonight(home, at("2027-01-06T{each("00", "07")}:00:00-07:00"))}" == "2027-01-05"
+  expect "{tonight(home, at("2027-01-06T{each("08", "23")}:00:00-07:00"))}" == "2027-01-06"
+}
