@@ -11,4 +11,9 @@ pub fn Span.size(self) -> Int { @end - @start }
 
 pub fn Span.has(self, second: Int) -> Bool { @start <= second < @end }
 
-pub fn Span.overlaps(self, other: Span) -> Bool { max(@start, other.start) < min(@end, other.end) }
+pub fn Span.overlaps(self, other: Span) -> Bool {
+  claim result == any second: Int { @has(second) and other.has(second) }
+
+  first = max(@start, other.start)
+  @has(first) and other.has(first)
+}

@@ -1,0 +1,63 @@
+// Turns seconds into the columns of a strip, at any zoom.
+import ./clock { Span }
+import ./passes { Stretch }
+import ./sky { Sight }
+
+// Equal columns of `step` seconds each, the first of which begins at `start`.
+pub data Axis { start: Int, step: Int, columns: Size } where step >= 1
+
+// Returns the finest axis that covers all of `span`, which it has in its middle.
+pub fn Axis.covering(span: Span, columns: Size) -> Axis {
+  require span.start < span.end, columns >= 1
+
+  claim result.columns == columns
+  claim result.start <= span.start and span.end <= result.start + columns * result.step
+
+  step = span.size().ceil_div(columns)
+  Axis { start: span.start - (columns * step - span.size()) / 2, step, columns }
+}
+
+pub fn Axis.cell(self, column: Int) -> Span {
+  claim result.start == @start + column * @step and result.end == result.start + @step
+
+  Span { start: @start + column * @step, end: @start + (column + 1) * @step }
+}
+
+// The column may be off either end of the axis.
+pub fn Axis.column_of(self, second: Int) -> Int { (second - @start).floor_div(@step) }
+
+// Returns each column's color, which is the best sight of any second in it.
+pub fn Axis.paint(self, stretches: [Stretch]) -> List<Sight?> {
+  claim result.size == @columns
+  claim every column, color in result { is_fair(color, stretches, @cell(column)) }
+
+  List.filled_by(@columns, column => best_sight(stretches, @cell(column)))
+}
+
+// A cell hides no visible second, is blank only if nothing is up, and makes nothing up.
+pub spec fn is_fair(color: Sight?, stretches: [Stretch], cell: Span) -> Bool {
+  hides_nothing = every stretch in stretches {
+    if stretch.span.overlaps(cell) {
+      color is not none and (color == :visible or stretch.sight != :visible)
+    }
+  }
+
+  hides_nothing
+    and (color is none
+      or any stretch in stretches { stretch.span.overlaps(cell) and color == stretch.sight })
+}
+
+fn best_sight(stretches: [Stretch], cell: Span) -> Sight? {
+  claim is_fair(result, stretches, cell)
+
+  var best: Sight? = none
+  for done, stretch in stretches {
+    invariant is_fair(best, stretches[..done], cell)
+
+    if stretch.span.overlaps(cell) and Int(stretch.sight) >= Int(best else stretch.sight) {
+      best = stretch.sight
+    }
+  }
+
+  best
+}
