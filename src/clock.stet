@@ -17,3 +17,9 @@ pub fn Span.overlaps(self, other: Span) -> Bool {
   first = max(@start, other.start)
   @has(first) and other.has(first)
 }
+
+pub fn Span.shifted(self, seconds: Int) -> Span {
+  Span { start: @start + seconds, end: @end + seconds }
+}
+
+pub fn Span.middle(self) -> Int { @start + @size() / 2 }

@@ -51,6 +51,16 @@ pub fn Month.new(take home: Yard, first: FirstNight) -> Month {
   Month { yard: home, nights, flyovers }
 }
 
+// Returns the month's earliest sunset and latest sunrise, in seconds from the start of a night.
+// That's the whole day if the Sun never sets.
+pub fn Month.night_hours(self) -> Span {
+  hours = @nights.filter_map(night => night.sun_down?.shifted(-night.span.start))
+  Span {
+    start: hours.map(span => span.start).min() else 0,
+    end: hours.map(span => span.end).max() else clock.day,
+  }
+}
+
 // Returns the date of the night that's under way at `now`, or by day, of the one that's coming.
 pub fn tonight(home: Yard, now: Int) -> Date {
   var date = days_after(home.zone.to_local(Moment.from_seconds(now)).date, -2)

@@ -19,6 +19,11 @@ pub fn Yard.track(self, satellite: Size) -> Track {
   Track { sky: @sky, orbit: @satellites[satellite].orbit }
 }
 
+// Formats a time as the yard's clocks show it, by a strftime pattern.
+pub fn Yard.format(self, pattern: Str, second: Int) -> Text {
+  @zone.format(pattern, Moment.from_seconds(second))
+}
+
 // `line` is none if the mistake is a line that's missing.
 pub data Mistake { line: Int?, message: Text }
 
