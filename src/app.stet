@@ -3,11 +3,29 @@ import ./clock { Span }
 import ./month { Month, Night }
 import ./passes { Stretch }
 
-pub type App { pub readonly month: Frozen<Month>, pub readonly night_index: Size = 0 }
+pub table Direction | step: Int {
+  earlier           | -1
+  later             | 1
+}
+
+pub type App {
+  pub readonly month: Frozen<Month>,
+  pub readonly night_index: Size = 0,
+
+  // A position in `month.flyovers`. It's none only if the night shows no pass.
+  pub readonly selected: Size? = none,
+
+  // The time of night that's kept while moving between nights, in seconds from a night's start.
+  time_of_night: Int = 0,
+}
   // Nothing that the user does changes a pass.
   claim every method { identical(@month, old @month) }
 
-pub fn App.new(take forecast: Month) -> App { App { month: Frozen.of(forecast) } }
+pub fn App.new(take forecast: Month) -> App {
+  var state = App { month: Frozen.of(forecast) }
+  state.select_nearest()
+  state
+}
 
 pub fn App.night(self) -> read Night { @month.nights[@night_index] }
 
@@ -20,5 +38,41 @@ pub fn App.shown_stretches(self, night: Night) -> List<Stretch> {
 
 // Stops at either end of the month.
 pub fn App.move_nights(edit self, count: Int) {
-  @night_index = (@night_index + count).clamp(0, month.night_count - 1)
+  target = (@night_index + count).clamp(0, month.night_count - 1)
+  if target == @night_index { return }
+  @night_index = target
+  @select_nearest()
+}
+
+// Selects the neighboring pass, which may be in another night. Stays put if there's none.
+pub fn App.move_pass(edit self, direction: Direction) {
+  listed = @night().flyovers
+  position = listed.find_where(index => index == @selected)
+  if position is some(at) and listed.get(at + direction.step) is some(neighbor) {
+    return @select(@night_index, neighbor)
+  }
+
+  var night_index = @night_index + direction.step
+  while @month.nights.get(night_index) is some(night) {
+    others = night.flyovers
+    nearest = if direction is :later { others.first() } else { others.last() }
+    if nearest is some(index) { return @select(night_index, index) }
+    night_index += direction.step
+  }
+}
+
+fn App.select(edit self, night_index: Size, flyover: Size) {
+  @night_index = night_index
+  @selected = flyover
+  @time_of_night = @time_of(flyover)
+}
+
+fn App.select_nearest(edit self) {
+  @selected = @night().flyovers.min_by(index => (@time_of(index) - @time_of_night).abs())
+}
+
+// Returns the middle of a pass's time in the selected night, in seconds from that night's start.
+fn App.time_of(self, flyover: Size) -> Int {
+  hours = @night().sun_down else panic("a night with a pass has a sunset")
+  @month.flyovers[flyover].pass.span.cut_to(hours).middle() - @night().span.start
 }

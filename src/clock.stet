@@ -23,3 +23,8 @@ pub fn Span.shifted(self, seconds: Int) -> Span {
 }
 
 pub fn Span.middle(self) -> Int { @start + @size() / 2 }
+
+// Returns the seconds that are in both spans.
+pub fn Span.cut_to(self, other: Span) -> Span {
+  Span { start: max(@start, other.start), end: min(@end, other.end) }
+}

@@ -68,3 +68,8 @@ pub const midnight_file = """
 pub fn month_of(file: Str, first: Str) -> Month {
   Month(yard.parse(file), time.Date.parse(first) else panic("not a date: {first}"))
 }
+
+// Returns the example's file, with its yard somewhere else.
+pub fn moved(location: Str, zone_name: Str) -> Text {
+  backyard_file.replace("40.015 -105.270", location).replace("America/Denver", zone_name)
+}

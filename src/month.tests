@@ -1,8 +1,4 @@
-import ./helpers { at, backyard_file, midnight_file, month_of }
-
-fn moved(location: Str, zone_name: Str) -> Text {
-  backyard_file.replace("40.015 -105.270", location).replace("America/Denver", zone_name)
-}
+import ./helpers { at, backyard_file, midnight_file, month_of, moved }
 
 // Returns the date of the night, for each listing of a pass that's up at `second`.
 fn Month.listings(self, second: Int) -> List<Text> {

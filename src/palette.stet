@@ -6,6 +6,8 @@ pub const plain = Style {}
 pub const strong = Style { bold: true }
 pub const faint = Style { dim: true }
 
+pub const highlight: Color = :rgb(78, 84, 100)
+
 pub table color(sight: Sight) -> Color {
   :blocked  => :rgb(200, 95, 70)
   :shadowed => :rgb(135, 115, 215)

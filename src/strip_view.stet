@@ -2,7 +2,7 @@
 import zone
 import extra/tui { Frame, Style }
 import ./app { App }
-import ./clock { hour, minute }
+import ./clock { Span, hour, minute }
 import ./month { Night }
 import ./palette
 import ./strip { Axis }
@@ -10,6 +10,7 @@ import ./yard { Yard }
 
 const date_width = 13
 const mark_width = 7
+const ruler_height = 2
 
 // The seconds between the ruler's marks.
 const mark_gaps = [
@@ -27,20 +28,21 @@ pub fn date_label(night: Night) -> Text { zone.format("%a %e %b", night.date.sta
 
 pub fn draw(edit frame: Frame, state: App) {
   columns = frame.columns - date_width
-  if columns < 1 { return }
+  if columns < 1 or frame.rows <= ruler_height { return }
 
   // The selected night stays in the middle, except near the ends of the month.
   nights = state.month.nights
-  rows = min(frame.rows - 1, nights.size)
+  rows = min(frame.rows - ruler_height, nights.size)
   top = (state.night_index - rows / 2).clamp(0, nights.size - rows)
   for index in top..top + rows {
     night = nights[index]
     axis = Axis.covering(state.shown_span(night), columns)
-    row = index - top + 1
+    row = index - top + ruler_height
     draw_night(edit frame, row, state, night, axis)
     if index == state.night_index {
       frame.put(0, row, "▸ {date_label(night)} ", Style { reverse: true })
       draw_ruler(edit frame, state.month.yard, axis)
+      draw_pointer(edit frame, state, axis)
     } else {
       frame.put(2, row, date_label(night), palette.plain)
     }
@@ -49,9 +51,30 @@ pub fn draw(edit frame: Frame, state: App) {
 
 fn draw_night(edit frame: Frame, row: Int, state: App, night: Night, axis: Axis) {
   for column, sight in axis.paint(state.shown_stretches(night)) {
-    background = palette.sky_color(state.month.yard.sky, axis.cell(column).middle())
-    style = Style { color: sight.map(palette.color) else :usual, background }
-    frame.put(date_width + column, row, sight.map(palette.bar) else " ", style)
+    cell = axis.cell(column)
+    background = if night.date == state.night().date and has_selection(state, cell) {
+      palette.highlight
+    } else {
+      palette.sky_color(state.month.yard.sky, cell.middle())
+    }
+
+    // Passes outside the night aren't shown, so that time mustn't look like an empty sky.
+    blank = if night.sun_down is some(hours) and hours.overlaps(cell) { " " } else { "░" }
+    style = Style { color: sight.map(palette.color) else palette.highlight, background }
+    frame.put(date_width + column, row, sight.map(palette.bar) else blank, style)
+  }
+}
+
+fn has_selection(state: App, cell: Span) -> Bool {
+  state.selected is some(index) and state.month.flyovers[index].pass.span.overlaps(cell)
+}
+
+fn draw_pointer(edit frame: Frame, state: App, axis: Axis) {
+  frame.put(date_width, 1, "─".repeat(axis.columns), palette.faint)
+  for column in 0..axis.columns {
+    if has_selection(state, axis.cell(column)) {
+      frame.put(date_width + column, 1, "▾", palette.strong)
+    }
   }
 }
 

@@ -10,8 +10,10 @@ import ./strip_view
 pub fn show(edit state: App) {
   heading("Passes over the yard")
   ui.canvas((edit frame) => strip_view.draw(edit frame, state))
-  ui.label("↑↓ night  q quit", style: palette.faint)
+  ui.label("↑↓ night  ←→ pass  q quit", style: palette.faint)
 
+  if ui.is_pressed(:left) { state.move_pass(:earlier) }
+  if ui.is_pressed(:right) { state.move_pass(:later) }
   if ui.is_pressed(:up) { state.move_nights(-1) }
   if ui.is_pressed(:down) { state.move_nights(1) }
   if ui.is_pressed(:page_up) { state.move_nights(-7) }

@@ -1,8 +1,10 @@
 // A Session runs the view with no terminal.
-import ./helpers { backyard_file, midnight_file, month_of }
+import ./helpers { backyard_file, midnight_file, month_of, moved }
 
 const up = "\x1b[A"
 const down = "\x1b[B"
+const right = "\x1b[C"
+const left = "\x1b[D"
 const end = "\x1b[F"
 const page_down = "\x1b[6~"
 
@@ -27,4 +29,19 @@ test "the ruler repeats an hour on the night when the clocks go back" {
   state = App(month_of(backyard_file, "2027-11-06"))
   expect screen(state, "", (160, 24)).count("▏01:00") == 2
   expect screen(state, down, (160, 24)).count("▏01:00") == 1
+}
+
+test "the pointer follows the selected pass" {
+  state = backyard()
+  expect pointer_column(screen(state, right.repeat(4))) > pointer_column(screen(state, ""))
+  expect screen(state, right + left) == screen(state, "")
+}
+
+fn pointer_column(text: Str) -> Int {
+  text.lines()[2].char_list().find('▾') else panic("there's no pointer")
+}
+
+test "a night of midnight sun is hatched from end to end" {
+  state = App(month_of(moved("78.2 15.6", "Europe/Oslo"), "2027-06-01"))
+  expect screen(state, right).contains("▸ Tue  1 Jun {"░".repeat(67)}")
 }

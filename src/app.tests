@@ -1,0 +1,42 @@
+import ./helpers { backyard_file, month_of, moved }
+
+fn backyard() -> App { App(month_of(backyard_file, "2027-01-06")) }
+
+// Returns the passes that are selected in turn, by moving until the selection stays put.
+fn App.walk(edit self, direction: Direction) -> List<Size> {
+  var visited = List<Size>()
+  loop {
+    before = (@night_index, @selected)
+    if @selected is some(index) { visited.push(index) }
+    @move_pass(direction)
+    if (@night_index, @selected) == before { return visited }
+  }
+}
+
+test "stepping visits every pass of the month once, either way" {
+  var state = backyard()
+  listed = state.month.nights.flat_map(night => night.flyovers)
+  expect listed.size > 200 and Set.of(listed).size == listed.size
+  expect state.walk(:later) == listed
+  expect state.walk(:earlier) == listed.reversed()
+}
+
+test "stepping skips the nights of the midnight sun" {
+  var state = App(month_of(moved("69.6 19", "Europe/Oslo"), "2027-07-05"))
+  state.move_pass(:earlier)
+  expect state.selected is none and state.night_index == 0
+  state.move_pass(:later)
+  expect state.selected is not none and state.night_index > 14
+}
+
+test "going down some nights and back up returns to the same pass" {
+  var state = backyard()
+  for _ in 0..5 { state.move_pass(:later) }
+  before = state.selected
+  for count in [1, 1, 7, -8, -1] {
+    state.move_nights(count)
+    expect state.night().flyovers.any(index => index == state.selected)
+  }
+
+  expect state.selected == before
+}
