@@ -8,33 +8,52 @@ pub table Direction | step: Int {
   later             | 1
 }
 
+// How many seconds the strip shows, from the widest view to the closest.
+pub table Zoom | seconds: Int? {
+  whole_night  | none
+  four_hours   | 4 * clock.hour
+  one_hour     | clock.hour
+  one_pass     | 20 * clock.minute
+}
+
 pub type App {
   pub readonly month: Frozen<Month>,
   pub readonly night_index: Size = 0,
+  pub readonly zoom: Zoom = :whole_night,
 
   // A position in `month.flyovers`. It's none only if the night shows no pass.
   pub readonly selected: Size? = none,
 
   // The time of night that's kept while moving between nights, in seconds from a night's start.
-  time_of_night: Int = 0,
+  time_of_night: Int,
 }
   // Nothing that the user does changes a pass.
   claim every method { identical(@month, old @month) }
 
 pub fn App.new(take forecast: Month) -> App {
-  var state = App { month: Frozen.of(forecast) }
+  var state = App { time_of_night: forecast.night_hours().start, month: Frozen.of(forecast) }
   state.select_nearest()
   state
 }
 
 pub fn App.night(self) -> read Night { @month.nights[@night_index] }
 
-// Returns the part of `night` that the strip shows.
-pub fn App.shown_span(self, night: Night) -> Span { @month.night_hours().shifted(night.span.start) }
+// Returns the part of `night` that the strip shows. Zooming in centers it on the selected pass.
+pub fn App.shown_span(self, night: Night) -> Span {
+  whole = @month.night_hours().shifted(night.span.start)
+  seconds = @zoom.seconds else return whole
+  reach = min(seconds, whole.size()) / 2
+  center = if @selected is some(index) { @time_of(index) } else { @time_of_night }
+  Span { start: center - reach, end: center + reach }.shifted(night.span.start)
+}
 
 pub fn App.shown_stretches(self, night: Night) -> List<Stretch> {
   night.flyovers.flat_map(index => @month.flyovers[index].pass.stretches)
 }
+
+pub fn App.zoom_in(edit self) { @zoom = Zoom.all.get(Int(@zoom) + 1) else return }
+
+pub fn App.zoom_out(edit self) { @zoom = Zoom.all.get(Int(@zoom) - 1) else return }
 
 // Stops at either end of the month.
 pub fn App.move_nights(edit self, count: Int) {

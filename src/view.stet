@@ -10,7 +10,7 @@ import ./strip_view
 pub fn show(edit state: App) {
   heading("Passes over the yard")
   ui.canvas((edit frame) => strip_view.draw(edit frame, state))
-  ui.label("↑↓ night  ←→ pass  q quit", style: palette.faint)
+  ui.label("↑↓ night  ←→ pass  +/- zoom  q quit", style: palette.faint)
 
   if ui.is_pressed(:left) { state.move_pass(:earlier) }
   if ui.is_pressed(:right) { state.move_pass(:later) }
@@ -20,6 +20,8 @@ pub fn show(edit state: App) {
   if ui.is_pressed(:page_down) { state.move_nights(7) }
   if ui.is_pressed(:home) { state.move_nights(-month.night_count) }
   if ui.is_pressed(:end) { state.move_nights(month.night_count) }
+  if ui.is_pressed(:char('+')) or ui.is_pressed(:char('=')) { state.zoom_in() }
+  if ui.is_pressed(:char('-')) { state.zoom_out() }
   if ui.is_pressed(:char('q')) { ui.quit() }
 }
 

@@ -45,3 +45,25 @@ test "a night of midnight sun is hatched from end to end" {
   state = App(month_of(moved("78.2 15.6", "Europe/Oslo"), "2027-06-01"))
   expect screen(state, right).contains("▸ Tue  1 Jun {"░".repeat(67)}")
 }
+
+// Selects the pass that's overhead at midnight.
+fn midnight() -> App {
+  var state = App(month_of(midnight_file, "2027-03-20"))
+  for _ in 0..3 { state.move_pass(:later) }
+  state
+}
+
+test "zooming in widens a pass, which runs unbroken through midnight" {
+  lines = screen(midnight(), "+++").lines()
+
+  // It's up for 739 seconds, of which 315 are above the fence, and a column is 18 seconds.
+  expect lines[3].trim_prefix("▸ Sat 20 Mar").trim()
+    == "▁".repeat(12) + "▃".repeat(19) + "▁".repeat(12)
+  expect lines[1].char_list()[46..52] == "▏00:00".char_list()
+}
+
+test "zooming out undoes zooming in, and stops at the whole night" {
+  state = backyard()
+  expect screen(state, "+") != screen(state, "")
+  expect screen(state, "++---") == screen(state, "")
+}
