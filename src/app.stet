@@ -20,6 +20,7 @@ pub type App {
   pub readonly month: Frozen<Month>,
   pub readonly night_index: Size = 0,
   pub readonly zoom: Zoom = :whole_night,
+  pub readonly is_visible_only: Bool = false,
 
   // A position in `month.flyovers`. It's none only if the night shows no pass.
   pub readonly selected: Size? = none,
@@ -48,7 +49,22 @@ pub fn App.shown_span(self, night: Night) -> Span {
 }
 
 pub fn App.shown_stretches(self, night: Night) -> List<Stretch> {
-  night.flyovers.flat_map(index => @month.flyovers[index].pass.stretches)
+  night.flyovers.flat_map(index => @shown_parts(index))
+}
+
+fn App.shown_parts(self, flyover: Size) -> List<Stretch> {
+  stretches = @month.flyovers[flyover].pass.stretches
+  stretches.filter(stretch => stretch.sight == :visible or not @is_visible_only)
+}
+
+// Returns the passes that can be selected in `night`.
+fn App.shown_flyovers(self, night: Night) -> List<Size> {
+  night.flyovers.filter(index => @shown_parts(index).any(part => part.span.overlaps(night.span)))
+}
+
+pub fn App.toggle_visible_only(edit self) {
+  @is_visible_only = not @is_visible_only
+  if not @shown_flyovers(@night()).any(index => index == @selected) { @select_nearest() }
 }
 
 pub fn App.zoom_in(edit self) { @zoom = Zoom.all.get(Int(@zoom) + 1) else return }
@@ -65,7 +81,7 @@ pub fn App.move_nights(edit self, count: Int) {
 
 // Selects the neighboring pass, which may be in another night. Stays put if there's none.
 pub fn App.move_pass(edit self, direction: Direction) {
-  listed = @night().flyovers
+  listed = @shown_flyovers(@night())
   position = listed.find_where(index => index == @selected)
   if position is some(at) and listed.get(at + direction.step) is some(neighbor) {
     return @select(@night_index, neighbor)
@@ -73,7 +89,7 @@ pub fn App.move_pass(edit self, direction: Direction) {
 
   var night_index = @night_index + direction.step
   while @month.nights.get(night_index) is some(night) {
-    others = night.flyovers
+    others = @shown_flyovers(night)
     nearest = if direction is :later { others.first() } else { others.last() }
     if nearest is some(index) { return @select(night_index, index) }
     night_index += direction.step
@@ -87,7 +103,7 @@ fn App.select(edit self, night_index: Size, flyover: Size) {
 }
 
 fn App.select_nearest(edit self) {
-  @selected = @night().flyovers.min_by(index => (@time_of(index) - @time_of_night).abs())
+  @selected = @shown_flyovers(@night()).min_by(index => (@time_of(index) - @time_of_night).abs())
 }
 
 // Returns the middle of a pass's time in the selected night, in seconds from that night's start.

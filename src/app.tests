@@ -40,3 +40,13 @@ test "going down some nights and back up returns to the same pass" {
 
   expect state.selected == before
 }
+
+test "with the rest hidden, stepping visits just the passes that can be seen" {
+  var state = backyard()
+  can_be_seen = state.month.nights.flat_map(night => night.flyovers).filter(index => {
+    state.month.flyovers[index].pass.stretches.any(stretch => stretch.sight == :visible)
+  })
+
+  state.toggle_visible_only()
+  expect can_be_seen.size > 30 and state.walk(:later) == can_be_seen
+}

@@ -10,7 +10,8 @@ import ./strip_view
 pub fn show(edit state: App) {
   heading("Passes over the yard")
   ui.canvas((edit frame) => strip_view.draw(edit frame, state))
-  ui.label("↑↓ night  ←→ pass  +/- zoom  q quit", style: palette.faint)
+  filter = if state.is_visible_only { "show all" } else { "visible only" }
+  ui.label("↑↓ night  ←→ pass  +/- zoom  v {filter}  q quit", style: palette.faint)
 
   if ui.is_pressed(:left) { state.move_pass(:earlier) }
   if ui.is_pressed(:right) { state.move_pass(:later) }
@@ -22,6 +23,7 @@ pub fn show(edit state: App) {
   if ui.is_pressed(:end) { state.move_nights(month.night_count) }
   if ui.is_pressed(:char('+')) or ui.is_pressed(:char('=')) { state.zoom_in() }
   if ui.is_pressed(:char('-')) { state.zoom_out() }
+  if ui.is_pressed(:char('v')) { state.toggle_visible_only() }
   if ui.is_pressed(:char('q')) { ui.quit() }
 }
 

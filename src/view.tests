@@ -67,3 +67,13 @@ test "zooming out undoes zooming in, and stops at the whole night" {
   expect screen(state, "+") != screen(state, "")
   expect screen(state, "++---") == screen(state, "")
 }
+
+test "v hides all but the visible parts, and brings them back" {
+  state = backyard()
+  (everything, filtered) = (screen(state, ""), screen(state, "v"))
+  expect everything.count("▇") > 10 and filtered.count("▇") == everything.count("▇")
+  for bar in ["▁", "▃", "▅"] {
+    expect filtered.count(bar) == 1  // It's still in the legend.
+    expect screen(state, "vv").count(bar) == everything.count(bar)
+  }
+}
