@@ -1,4 +1,5 @@
 // What the user is looking at. This module knows nothing about the screen.
+import ./arc { Arc }
 import ./clock { Span }
 import ./month { Month, Night }
 import ./passes { Stretch }
@@ -38,6 +39,8 @@ pub fn App.new(take forecast: Month) -> App {
 }
 
 pub fn App.night(self) -> read Night { @month.nights[@night_index] }
+
+pub fn App.arc(self) -> Arc? { Arc(@month, @night(), try @selected) }
 
 // Returns the part of `night` that the strip shows. Zooming in centers it on the selected pass.
 pub fn App.shown_span(self, night: Night) -> Span {

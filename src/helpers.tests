@@ -62,8 +62,11 @@ pub const midnight_file = """
   location 0 0
   zone UTC
   skyline N 20 fence
-  satellite Owl altitude=500 inclination=0 node=178.2 phase=0 epoch=2027-03-21T00:00:00Z
+  satellite Owl altitude=500 inclination=0 node=178.2883 phase=0 epoch=2027-03-21T00:00:00Z
   """
+
+// The same yard, under a geostationary satellite.
+pub const parked_file = midnight_file.replace("altitude=500", "altitude=35788")
 
 pub fn month_of(file: Str, first: Str) -> Month {
   Month(yard.parse(file), time.Date.parse(first) else panic("not a date: {first}"))

@@ -15,6 +15,8 @@ pub table color(sight: Sight) -> Color {
   :visible  => :rgb(255, 225, 80)
 }
 
+pub fn ink(sight: Sight) -> Style { Style { color: color(sight) } }
+
 // The heights tell the sights apart where there's no color.
 pub table bar(sight: Sight) -> Str {
   :blocked  => "▁"

@@ -1,15 +1,26 @@
 // What the screen shows, and what each key does.
 import extra/term_ui as ui
-import extra/tui { Run, Style }
+import extra/tui { Run }
 import ./app { App }
+import ./arc { Arc }
 import ./month
 import ./palette
 import ./sky { Sight }
 import ./strip_view
+import ./summary
+import ./yard { Yard }
 
 pub fn show(edit state: App) {
   heading("Passes over the yard")
   ui.canvas((edit frame) => strip_view.draw(edit frame, state))
+  ui.separator()
+  if state.arc() is some(pass) {
+    show_summary(pass, state.month.yard)
+  } else {
+    ui.label(why_no_pass(state))
+    ui.label("")
+  }
+
   filter = if state.is_visible_only { "show all" } else { "visible only" }
   ui.label("↑↓ night  ←→ pass  +/- zoom  v {filter}  q quit", style: palette.faint)
 
@@ -27,10 +38,21 @@ pub fn show(edit state: App) {
   if ui.is_pressed(:char('q')) { ui.quit() }
 }
 
+fn show_summary(pass: Arc, home: Yard) {
+  ui.label(summary.overview(pass, home))
+  style = if pass.visible_spans().is_empty() { palette.faint } else { palette.ink(:visible) }
+  ui.label(summary.visibility(pass, home), style)
+}
+
+fn why_no_pass(state: App) -> Str {
+  if state.night().sun_down is none { return "The Sun doesn't set on this date" }
+  if state.is_visible_only { "No pass is visible this night" } else { "No pass this night" }
+}
+
 fn heading(title: Str) {
   var legend = List<Run>()
   for sight in reverse Sight.all {
-    legend.push(Run { text: " {palette.bar(sight)}", style: Style { color: palette.color(sight) } })
+    legend.push(Run { text: " {palette.bar(sight)}", style: palette.ink(sight) })
     legend.push(Run { text: " {sight.name}" })
   }
 

@@ -44,6 +44,7 @@ fn pointer_column(text: Str) -> Int {
 test "a night of midnight sun is hatched from end to end" {
   state = App(month_of(moved("78.2 15.6", "Europe/Oslo"), "2027-06-01"))
   expect screen(state, right).contains("▸ Tue  1 Jun {"░".repeat(67)}")
+  expect screen(state, "").contains("The Sun doesn't set on this date")
 }
 
 // Selects the pass that's overhead at midnight.
@@ -58,7 +59,7 @@ test "zooming in widens a pass, which runs unbroken through midnight" {
 
   // It's up for 739 seconds, of which 315 are above the fence, and a column is 18 seconds.
   expect lines[3].trim_prefix("▸ Sat 20 Mar").trim()
-    == "▁".repeat(12) + "▃".repeat(19) + "▁".repeat(12)
+    == "▁".repeat(11) + "▃".repeat(19) + "▁".repeat(12)
   expect lines[1].char_list()[46..52] == "▏00:00".char_list()
 }
 
@@ -76,4 +77,11 @@ test "v hides all but the visible parts, and brings them back" {
     expect filtered.count(bar) == 1  // It's still in the legend.
     expect screen(state, "vv").count(bar) == everything.count(bar)
   }
+}
+
+test "a pass's times are the same at every zoom and size" {
+  text =
+    screen(midnight(), each("", "+", "++", "+++", down + up), each((80, 24), (61, 9), (200, 60)))
+  expect text.contains("Owl is up 23:53:51–00:06:10 UTC, and reaches 90°")
+  expect text.contains("Not visible: blocked, shadowed")
 }
