@@ -21,6 +21,7 @@ pub type App {
   pub readonly month: Frozen<Month>,
   pub readonly night_index: Size = 0,
   pub readonly zoom: Zoom = :whole_night,
+  pub readonly is_arc_open: Bool = false,  // The selected pass is shown in place of the strip.
   pub readonly is_visible_only: Bool = false,
 
   // A position in `month.flyovers`. It's none only if the night shows no pass.
@@ -70,7 +71,16 @@ pub fn App.toggle_visible_only(edit self) {
   if not @shown_flyovers(@night()).any(index => index == @selected) { @select_nearest() }
 }
 
-pub fn App.zoom_in(edit self) { @zoom = Zoom.all.get(Int(@zoom) + 1) else return }
+pub fn App.open_arc(edit self) {
+  if @selected is not none { @is_arc_open = true }
+}
+
+pub fn App.close_arc(edit self) { @is_arc_open = false }
+
+// The arc is one step past the strip's closest zoom.
+pub fn App.zoom_in(edit self) {
+  if Zoom.all.get(Int(@zoom) + 1) is some(closer) { @zoom = closer } else { @open_arc() }
+}
 
 pub fn App.zoom_out(edit self) { @zoom = Zoom.all.get(Int(@zoom) - 1) else return }
 

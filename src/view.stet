@@ -3,6 +3,7 @@ import extra/term_ui as ui
 import extra/tui { Run }
 import ./app { App }
 import ./arc { Arc }
+import ./arc_view
 import ./month
 import ./palette
 import ./sky { Sight }
@@ -11,10 +12,23 @@ import ./summary
 import ./yard { Yard }
 
 pub fn show(edit state: App) {
+  selected = state.arc()
+  if state.is_arc_open and selected is some(pass) {
+    show_arc(edit state, pass)
+  } else {
+    show_strip(edit state, selected)
+  }
+
+  if ui.is_pressed(:left) { state.move_pass(:earlier) }
+  if ui.is_pressed(:right) { state.move_pass(:later) }
+  if ui.is_pressed(:char('q')) { ui.quit() }
+}
+
+fn show_strip(edit state: App, selected: Arc?) {
   heading("Passes over the yard")
   ui.canvas((edit frame) => strip_view.draw(edit frame, state))
   ui.separator()
-  if state.arc() is some(pass) {
+  if selected is some(pass) {
     show_summary(pass, state.month.yard)
   } else {
     ui.label(why_no_pass(state))
@@ -22,10 +36,8 @@ pub fn show(edit state: App) {
   }
 
   filter = if state.is_visible_only { "show all" } else { "visible only" }
-  ui.label("↑↓ night  ←→ pass  +/- zoom  v {filter}  q quit", style: palette.faint)
+  ui.label("↑↓ night  ←→ pass  +/- zoom  Enter arc  v {filter}  q quit", palette.faint)
 
-  if ui.is_pressed(:left) { state.move_pass(:earlier) }
-  if ui.is_pressed(:right) { state.move_pass(:later) }
   if ui.is_pressed(:up) { state.move_nights(-1) }
   if ui.is_pressed(:down) { state.move_nights(1) }
   if ui.is_pressed(:page_up) { state.move_nights(-7) }
@@ -34,8 +46,20 @@ pub fn show(edit state: App) {
   if ui.is_pressed(:end) { state.move_nights(month.night_count) }
   if ui.is_pressed(:char('+')) or ui.is_pressed(:char('=')) { state.zoom_in() }
   if ui.is_pressed(:char('-')) { state.zoom_out() }
+  if ui.is_pressed(:enter) { state.open_arc() }
   if ui.is_pressed(:char('v')) { state.toggle_visible_only() }
-  if ui.is_pressed(:char('q')) { ui.quit() }
+}
+
+fn show_arc(edit state: App, pass: Arc) {
+  heading("Night of {strip_view.date_label(state.night())}")
+  ui.canvas((edit frame) => arc_view.draw(edit frame, pass))
+  ui.separator()
+  show_summary(pass, state.month.yard)
+  ui.label("←→ pass  Esc back  q quit", palette.faint)
+
+  if ui.is_pressed(:escape) or ui.is_pressed(:enter) or ui.is_pressed(:char('-')) {
+    state.close_arc()
+  }
 }
 
 fn show_summary(pass: Arc, home: Yard) {

@@ -80,8 +80,19 @@ test "v hides all but the visible parts, and brings them back" {
 }
 
 test "a pass's times are the same at every zoom and size" {
-  text =
-    screen(midnight(), each("", "+", "++", "+++", down + up), each((80, 24), (61, 9), (200, 60)))
+  text = screen(
+    midnight(),
+    each("", "+", "++", "+++", "++++", down + up),
+    each((80, 24), (61, 9), (200, 60)),
+  )
   expect text.contains("Owl is up 23:53:51–00:06:10 UTC, and reaches 90°")
   expect text.contains("Not visible: blocked, shadowed")
+}
+
+test "Enter or a last zoom opens the arc, and going back leaves the strip as it was" {
+  state = midnight()
+  opened = screen(state, "\r")
+  expect opened.contains("Night of Sat 20 Mar") and opened.contains("fence")
+  expect screen(state, "++++") == opened
+  expect screen(state, "+\r" + each("\r", "-", "\x1b")) == screen(state, "+")
 }
