@@ -27,6 +27,9 @@ pub type App {
   // A position in `month.flyovers`. It's none only if the night shows no pass.
   pub readonly selected: Size? = none,
 
+  // Which of the selected pass's changes is marked on its arc.
+  pub marked_change: Size = 0,
+
   // The time of night that's kept while moving between nights, in seconds from a night's start.
   time_of_night: Int,
 }
@@ -112,10 +115,12 @@ pub fn App.move_pass(edit self, direction: Direction) {
 fn App.select(edit self, night_index: Size, flyover: Size) {
   @night_index = night_index
   @selected = flyover
+  @marked_change = 0
   @time_of_night = @time_of(flyover)
 }
 
 fn App.select_nearest(edit self) {
+  @marked_change = 0
   @selected = @shown_flyovers(@night()).min_by(index => (@time_of(index) - @time_of_night).abs())
 }
 

@@ -6,6 +6,7 @@ import ./earth { SkyPoint }
 import ./palette
 import ./panorama { Cell, Panorama }
 import ./sky { Sight }
+import ./yard { Yard }
 
 const scale_width = 4
 
@@ -13,7 +14,7 @@ const scale_width = 4
 const blank_braille: u32 = 0x2800
 const braille_bits: [[u32; 4]; 2] = [[0x01, 0x02, 0x04, 0x40], [0x08, 0x10, 0x20, 0x80]]
 
-pub fn draw(edit frame: Frame, pass: Arc) {
+pub fn draw(edit frame: Frame, pass: Arc, home: Yard, marked_change: Size) {
   (columns, rows) = (frame.columns - scale_width, frame.rows - 1)
   if columns < 1 or rows < 1 { return }
 
@@ -21,6 +22,20 @@ pub fn draw(edit frame: Frame, pass: Arc) {
   sky_color = palette.sky_color(overhead, pass.visible_spans().first()?.middle() else pass.peak)
   var picture = Panorama(columns, rows, middle_direction(pass), overhead.skyline, sky_color)
   draw_path(edit picture, pass)
+  if pass.changes.get(marked_change) is some(change) {
+    picture.write(picture.locate(pass.track.point(change.second)), "◆", palette.marker)
+  }
+
+  // The times come before the skyline's names, so that they have the first choice of room.
+  for change in pass.changes.filter(change => change.is_seen()) {
+    (verb, _) = change.description().cut(' ')
+    picture.label(
+      pass.track.point(change.second),
+      "{verb} {home.time(change.second)}",
+      palette.marker,
+    )
+  }
+
   for corner in overhead.skyline.corners {
     inside = SkyPoint { azimuth: corner.azimuth, elevation: corner.height / 2.0 }
     picture.label(inside, corner.label, palette.ground_text)

@@ -53,6 +53,9 @@ pub fn during(pass: Pass) -> List<Change> {
   found
 }
 
+// Whether someone in the yard would see this happen.
+pub fn Change.is_seen(self) -> Bool { @before == :visible or @after == :visible }
+
 pub fn Change.description(self) -> Str { describe(@before, @after) }
 
 table describe(before: Sight?, after: Sight?) -> Str {

@@ -7,6 +7,7 @@ pub const strong = Style { bold: true }
 pub const faint = Style { dim: true }
 
 pub const highlight: Color = :rgb(78, 84, 100)
+pub const marker: Color = :rgb(240, 240, 240)
 pub const ground: Color = :rgb(44, 62, 50)
 pub const ground_text: Color = :rgb(150, 180, 155)
 

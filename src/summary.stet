@@ -1,5 +1,6 @@
-// Sums up a pass in two lines.
+// Puts a pass into words.
 import ./arc { Arc }
+import ./changes { Change }
 import ./clock { Span }
 import ./compass
 import ./sky { Sight }
@@ -26,6 +27,16 @@ pub fn visibility(pass: Arc, home: Yard) -> Text {
 
   total = duration(seen.sum(span => span.size()))
   "Visible for {total}: {seen.map(span => times(span, home)).join(", ")}"
+}
+
+// Says when and where a change happens, in columns that line up.
+pub fn change_line(change: Change, pass: Arc, home: Yard) -> Text {
+  point = pass.track.point(change.second)
+  direction = compass.name(point.azimuth).pad_end(3)
+
+  // A satellite that has just set is a hair below the horizon, which mustn't print as -0°.
+  height = max(point.elevation, 0.0).to_fixed(0).pad_start(2)
+  "{home.time(change.second)}  {direction} {height}°  {change.description()}"
 }
 
 fn times(span: Span, home: Yard) -> Text { "{home.time(span.start)}–{home.time(span.end)}" }

@@ -11,6 +11,9 @@ import ./strip_view
 import ./summary
 import ./yard { Yard }
 
+// The list of a pass's changes scrolls if it's longer than this.
+const max_change_rows = 8
+
 pub fn show(edit state: App) {
   selected = state.arc()
   if state.is_arc_open and selected is some(pass) {
@@ -52,14 +55,29 @@ fn show_strip(edit state: App, selected: Arc?) {
 
 fn show_arc(edit state: App, pass: Arc) {
   heading("Night of {strip_view.date_label(state.night())}")
-  ui.canvas((edit frame) => arc_view.draw(edit frame, pass))
-  ui.separator()
-  show_summary(pass, state.month.yard)
-  ui.label("←→ pass  Esc back  q quit", palette.faint)
+  home = state.month.yard
+  ui.with_size((_, rows) => {
+    ui.canvas((edit frame) => arc_view.draw(edit frame, pass, home, state.marked_change))
+    ui.separator()
+    show_summary(pass, home)
+    state.marked_change =
+      show_changes(pass, home, state.marked_change, min(rows / 4, max_change_rows))
+  })
+
+  ui.label("↑↓ moment  ←→ pass  Esc back  q quit", palette.faint)
 
   if ui.is_pressed(:escape) or ui.is_pressed(:enter) or ui.is_pressed(:char('-')) {
     state.close_arc()
   }
+}
+
+// Returns the position of the change that's now marked.
+fn show_changes(pass: Arc, home: Yard, marked: Size, rows: Size) -> Size {
+  ui.list("changes", pass.changes.size, marked, height: :fixed(rows), index => {
+    change = pass.changes[index]
+    style = if change.is_seen() { palette.ink(:visible) } else { palette.plain }
+    ui.label("  {summary.change_line(change, pass, home)}", style)
+  })
 }
 
 fn show_summary(pass: Arc, home: Yard) {

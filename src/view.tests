@@ -1,5 +1,5 @@
 // A Session runs the view with no terminal.
-import ./helpers { backyard_file, midnight_file, month_of, moved }
+import ./helpers { at, backyard_file, midnight_file, month_of, moved }
 
 const up = "\x1b[A"
 const down = "\x1b[B"
@@ -33,12 +33,13 @@ test "the ruler repeats an hour on the night when the clocks go back" {
 
 test "the pointer follows the selected pass" {
   state = backyard()
-  expect pointer_column(screen(state, right.repeat(4))) > pointer_column(screen(state, ""))
+  expect column_of('▾', screen(state, right.repeat(4))) > column_of('▾', screen(state, ""))
   expect screen(state, right + left) == screen(state, "")
 }
 
-fn pointer_column(text: Str) -> Int {
-  text.lines()[2].char_list().find('▾') else panic("there's no pointer")
+fn column_of(mark: Char, text: Str) -> Int {
+  text.lines().filter_map(line => line.char_list().find(mark)).first()
+    else panic("there's no {mark}")
 }
 
 test "a night of midnight sun is hatched from end to end" {
@@ -95,4 +96,32 @@ test "Enter or a last zoom opens the arc, and going back leaves the strip as it 
   expect opened.contains("Night of Sat 20 Mar") and opened.contains("fence")
   expect screen(state, "++++") == opened
   expect screen(state, "+\r" + each("\r", "-", "\x1b")) == screen(state, "+")
+}
+
+// The night's first pass clears the fence in twilight, and the sky darkens just after its peak.
+fn dusk() -> App { App(month_of(midnight_file, "2027-03-21")) }
+
+test "the arc is labeled and listed with the very seconds at which it appears and vanishes" {
+  state = dusk()
+  (home, track) = (state.month.yard, state.month.yard.track(0))
+  var first = at("2027-03-21T18:00:00Z")
+  while track.sight(first) != :visible { first += 1 }
+  var gone = first
+  while track.sight(gone) == :visible { gone += 1 }
+
+  (appears, vanishes) = (home.time(first), home.time(gone))
+  text = screen(state, each("\r", "++\r"), each((80, 24), (200, 60)))
+  expect text.contains("appears {appears}") and text.contains("vanishes {vanishes}")
+  expect text.contains(": {appears}–{vanishes}")
+  expect text.contains("{vanishes}  E   20°  vanishes behind the skyline")
+}
+
+test "the mark steps from west to east along the arc, and starts again for the next pass" {
+  state = dusk()
+  columns = List.filled_by(5, steps => column_of('◆', screen(state, "\r" + down.repeat(steps))))
+  scale =
+    screen(state, "\r").lines().first_where(line => line.contains(" SW ")) else panic("no compass")
+  (west, east) = (scale.cut_text(" W ").0.size + 1, scale.cut_text(" E ").0.size + 1)
+  expect columns == [west, west, east, east, east]
+  expect screen(state, "\r" + down + right) == screen(state, right + "\r")
 }
