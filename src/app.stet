@@ -23,6 +23,7 @@ pub type App {
   pub readonly zoom: Zoom = :whole_night,
   pub readonly is_arc_open: Bool = false,  // The selected pass is shown in place of the strip.
   pub readonly is_visible_only: Bool = false,
+  pub readonly only_satellite: Size? = none,  // A position in the yard's list.
 
   // A position in `month.flyovers`. It's none only if the night shows no pass.
   pub readonly selected: Size? = none,
@@ -59,9 +60,10 @@ pub fn App.shown_stretches(self, night: Night) -> List<Stretch> {
   night.flyovers.flat_map(index => @shown_parts(index))
 }
 
-fn App.shown_parts(self, flyover: Size) -> List<Stretch> {
-  stretches = @month.flyovers[flyover].pass.stretches
-  stretches.filter(stretch => stretch.sight == :visible or not @is_visible_only)
+fn App.shown_parts(self, index: Size) -> List<Stretch> {
+  flyover = @month.flyovers[index]
+  if @only_satellite is some(only) and flyover.satellite != only { return [] }
+  flyover.pass.stretches.filter(stretch => stretch.sight == :visible or not @is_visible_only)
 }
 
 // Returns the passes that can be selected in `night`.
@@ -71,6 +73,18 @@ fn App.shown_flyovers(self, night: Night) -> List<Size> {
 
 pub fn App.toggle_visible_only(edit self) {
   @is_visible_only = not @is_visible_only
+  @reselect_if_hidden()
+}
+
+// Shows each satellite alone in turn, and then all again. They share a row on the strip, where one
+// that's visible all night would cover the rest.
+pub fn App.cycle_satellites(edit self) {
+  next = if @only_satellite is some(only) { only + 1 } else { 0 }
+  @only_satellite = if next < @month.yard.satellites.size { next } else { none }
+  @reselect_if_hidden()
+}
+
+fn App.reselect_if_hidden(edit self) {
   if not @shown_flyovers(@night()).any(index => index == @selected) { @select_nearest() }
 }
 

@@ -50,3 +50,14 @@ test "with the rest hidden, stepping visits just the passes that can be seen" {
   state.toggle_visible_only()
   expect can_be_seen.size > 30 and state.walk(:later) == can_be_seen
 }
+
+test "stepping keeps to the one satellite that's shown" {
+  var state = backyard()
+  for satellite in 0..3 {
+    state.cycle_satellites()
+    _ = state.walk(:earlier)
+    listed = state.month.nights.flat_map(night => night.flyovers)
+    expect state.walk(:later)
+      == listed.filter(index => state.month.flyovers[index].satellite == satellite)
+  }
+}

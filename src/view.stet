@@ -28,7 +28,8 @@ pub fn show(edit state: App) {
 }
 
 fn show_strip(edit state: App, selected: Arc?) {
-  heading("Passes over the yard")
+  subject = state.only_satellite.map(only => state.month.yard.satellites[only].name) else "Passes"
+  heading("{subject} over the yard")
   ui.canvas((edit frame) => strip_view.draw(edit frame, state))
   ui.separator()
   if selected is some(pass) {
@@ -39,7 +40,7 @@ fn show_strip(edit state: App, selected: Arc?) {
   }
 
   filter = if state.is_visible_only { "show all" } else { "visible only" }
-  ui.label("↑↓ night  ←→ pass  +/- zoom  Enter arc  v {filter}  q quit", palette.faint)
+  ui.label("↑↓ night  ←→ pass  +/- zoom  Enter arc  s satellite  v {filter}  q quit", palette.faint)
 
   if ui.is_pressed(:up) { state.move_nights(-1) }
   if ui.is_pressed(:down) { state.move_nights(1) }
@@ -50,6 +51,7 @@ fn show_strip(edit state: App, selected: Arc?) {
   if ui.is_pressed(:char('+')) or ui.is_pressed(:char('=')) { state.zoom_in() }
   if ui.is_pressed(:char('-')) { state.zoom_out() }
   if ui.is_pressed(:enter) { state.open_arc() }
+  if ui.is_pressed(:char('s')) { state.cycle_satellites() }
   if ui.is_pressed(:char('v')) { state.toggle_visible_only() }
 }
 

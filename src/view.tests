@@ -1,5 +1,5 @@
 // A Session runs the view with no terminal.
-import ./helpers { at, backyard_file, midnight_file, month_of, moved }
+import ./helpers { at, backyard_file, midnight_file, month_of, moved, parked_file }
 
 const up = "\x1b[A"
 const down = "\x1b[B"
@@ -124,4 +124,13 @@ test "the mark steps from west to east along the arc, and starts again for the n
   (west, east) = (scale.cut_text(" W ").0.size + 1, scale.cut_text(" E ").0.size + 1)
   expect columns == [west, west, east, east, east]
   expect screen(state, "\r" + down + right) == screen(state, right + "\r")
+}
+
+test "s uncovers the passes under a satellite that's visible all night" {
+  parked = parked_file.lines()[3].replace("Owl", "Parked")
+  both = App(month_of("{midnight_file}\n{parked}", "2027-03-21"))
+  expect screen(both, "s").starts_with("Owl over the yard")
+  expect screen(both, "s") == screen(dusk(), "s")
+  expect screen(both, "ss").contains("Parked is up for more than a day")
+  expect screen(both, "sss").starts_with("Passes over the yard")
 }
