@@ -83,6 +83,10 @@ fn find_flyovers(home: Yard, window: Span) -> List<Flyover> {
 }
 
 fn up_during(flyovers: [Flyover], hours: Span) -> List<Size> {
+  // Each pass that's up in those hours is listed once, and no other is.
+  claim every index, flyover in flyovers { result.has(index) == flyover.pass.span.overlaps(hours) }
+  claim every i in 1..result.size { result[i - 1] < result[i] }
+
   var found = List<Size>()
   for index, flyover in flyovers {
     if flyover.pass.span.overlaps(hours) { found.push(index) }

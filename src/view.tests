@@ -1,4 +1,5 @@
 // A Session runs the view with no terminal.
+import random
 import ./helpers { at, backyard_file, midnight_file, month_of, moved, parked_file }
 
 const up = "\x1b[A"
@@ -133,4 +134,31 @@ test "s uncovers the passes under a satellite that's visible all night" {
   expect screen(both, "s") == screen(dusk(), "s")
   expect screen(both, "ss").contains("Parked is up for more than a day")
   expect screen(both, "sss").starts_with("Passes over the yard")
+}
+
+test "random keys at any size keep a pass of the selected night selected, even in odd yards" {
+  (file, first) = each(
+    (backyard_file, "0001-01-01"),
+    (moved("69.6 19", "Europe/Oslo"), "2027-07-05"),
+    (moved("-90 0", "UTC"), "2027-03-10"),
+    (midnight_file.replace("location 0", "location 80"), "2027-12-01"),
+    (
+      midnight_file.replace("altitude=500", "altitude=100").replace("20 fence", "90 塀"),
+      "9998-12-31",
+    ),
+  )
+  var state = App(month_of(file, first)), session = ui.Session.new((80, 24)), rng = random.new(1)
+  for _ in 0..300 {
+    _ = session.render((edit provider) => with ui.View = edit provider { show(edit state) })
+    expect state.selected is none or state.night().flyovers.any(index => index == state.selected)
+    expect state.selected is not none or not state.is_arc_open
+
+    session.resize(([0, 1, 5, 14, 40, 80][rng.below(6)], rng.below(20)))
+    if rng.choice(session.active_events().filter(event => event is not :key(:char('q'), _)))
+        is some(event) {
+      session.send_event(event)
+    }
+  }
+
+  expect not session.has_quit()
 }
