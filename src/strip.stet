@@ -31,7 +31,32 @@ pub fn Axis.paint(self, stretches: [Stretch]) -> List<Sight?> {
   claim result.size == @columns
   claim every column, color in result { is_fair(color, stretches, @cell(column)) }
 
-  List.filled_by(@columns, column => best_sight(stretches, @cell(column)))
+  var colors: List<Sight?> = List.filled(@columns, none)
+  for done, stretch in stretches {
+    invariant colors.size == @columns
+    invariant every column, color in colors { is_fair(color, stretches[..done], @cell(column)) }
+
+    @add(edit colors, stretch)
+  }
+
+  colors
+}
+
+fn Axis.add(self, edit colors: List<Sight?>, stretch: Stretch) {
+  claim colors.size == (old colors).size
+  claim every column, color in old colors {
+    colors[column]
+      == if stretch.span.overlaps(@cell(column)) { better(color, stretch.sight) } else { color }
+  }
+
+  if stretch.span.end <= stretch.span.start { return }
+  first = max(@column_of(stretch.span.start), 0)
+  end = min(@column_of(stretch.span.end - 1) + 1, colors.size)
+  for column in first..end { colors[column] = better(colors[column], stretch.sight) }
+}
+
+fn better(color: Sight?, sight: Sight) -> Sight {
+  if color is some(other) and Int(other) > Int(sight) { other } else { sight }
 }
 
 // A cell hides no visible second, is blank only if nothing is up, and makes nothing up.
@@ -45,19 +70,4 @@ pub spec fn is_fair(color: Sight?, stretches: [Stretch], cell: Span) -> Bool {
   hides_nothing
     and (color is none
       or any stretch in stretches { stretch.span.overlaps(cell) and color == stretch.sight })
-}
-
-fn best_sight(stretches: [Stretch], cell: Span) -> Sight? {
-  claim is_fair(result, stretches, cell)
-
-  var best: Sight? = none
-  for done, stretch in stretches {
-    invariant is_fair(best, stretches[..done], cell)
-
-    if stretch.span.overlaps(cell) and Int(stretch.sight) >= Int(best else stretch.sight) {
-      best = stretch.sight
-    }
-  }
-
-  best
 }
