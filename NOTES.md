@@ -10,6 +10,20 @@
 1. A satellite is called visible exactly when it's sunlit, above my skyline and in a dark enough sky.
 2. A pass's times are right to the second, and zooming or scrolling never changes them.
 3. A pass that crosses midnight is still one pass.
-4. No pass is missed, and none is counted twice.
+4. No pass of a night is missed, and none is counted twice in it.
 5. However far I zoom out, the strip never hides a visible second, and never shows one that isn't there.
 6. A mistake in my yard's file is pointed out, and never guessed at.
+
+## Other rules
+- A night has its evening's date, and lists the passes that are up between sunset and sunrise. Daytime is hatched, and passes that are wholly within it are left out.
+- Until sunrise, "tonight" is the night that began last evening.
+- Nights divide at the yard's mean solar noon. A pass that's up in two nights, as in a polar winter, is listed under both.
+- A pass of more than a day is described a night at a time, from noon to noon.
+- The rows line up by the Sun, and the ruler gives the selected night's clock times. So it's an hour off for rows on the other side of a clock change.
+- If several things hide a satellite, the skyline counts first, then the shadow, and then twilight.
+- A column takes the best sight of any satellite at any second in it.
+- The time at which a satellite fades or sets is the first second without it.
+- A label with no room on the arc is left out. Its moment is still in the list below.
+- The yard is at sea level. With no skyline lines, its horizon is open.
+- An orbit's altitude has to be from 100 to 1,500,000 km.
+- A mistake in the file exits with 1, and one on the command line with 2.
