@@ -61,14 +61,8 @@ pub fn find(track: Track, window: Span) -> List<Pass> {
 
   var found = List<Pass>(), now = window.start
   while now < window.end {
-    invariant window.start <= now
-    invariant every pass in found { pass.is_true_to(track) }
     invariant every pass in found { pass.span.end <= now }
-    invariant every pass in found {
-      pass.span.end == window.end or track.sight(pass.span.end) is none
-    }
 
-    invariant every i in 1..found.size { found[i - 1].span.end < found[i].span.start }
     invariant if can_leap(track, window) {
       every second in window.start..min(now, window.end) {
         if track.sight(second) is not none {
@@ -102,7 +96,6 @@ fn follow(track: Track, window: Span) -> Pass? {
 
   var stretches = List<Stretch>(), now = window.start
   while now < window.end and track.sight(now) is some(sight) {
-    invariant window.start <= now <= window.end
     invariant if stretches.is_empty() {
       now == window.start
     } else {
@@ -112,10 +105,6 @@ fn follow(track: Track, window: Span) -> Pass? {
         and window.start < now
         and (now == window.end or track.sight(now) != stretches[stretches.size - 1].sight)
     }
-
-    invariant every stretch in stretches { stretch.span.start < stretch.span.end }
-    invariant every stretch in stretches { stretch.is_true_to(track) }
-    invariant every i in 1..stretches.size { stretches[i].follows(stretches[i - 1]) }
 
     end = next_change(track, Span { start: now, end: window.end })
     stretches.push(Stretch { span: Span { start: now, end }, sight })

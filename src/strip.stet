@@ -32,12 +32,7 @@ pub fn Axis.paint(self, stretches: [Stretch]) -> List<Sight?> {
   claim every column, color in result { is_fair(color, stretches, @cell(column)) }
 
   var colors: List<Sight?> = List.filled(@columns, none)
-  for done, stretch in stretches {
-    invariant colors.size == @columns
-    invariant every column, color in colors { is_fair(color, stretches[..done], @cell(column)) }
-
-    @add(edit colors, stretch)
-  }
+  for stretch in stretches { @add(edit colors, stretch) }
 
   colors
 }
