@@ -52,6 +52,7 @@ type Draft {
   zone: Zone? = none,
   dark_depth: F64? = none,
   corners: List<Corner> = [],
+  corner_counts: Map<u64, Int> = Map(),  // By the bits of their direction.
   satellites: List<Satellite> = [],
 }
 
@@ -98,7 +99,7 @@ fn Draft.read(edit self, words: [Str]) {
       if @dark_depth is not none { fail repeated(keyword) }
       @dark_depth = number(:dark, depth)
     }
-    "skyline" => @corners.push(read_corner(rest))
+    "skyline" => @add_corner(read_corner(rest))
     "satellite" => {
       satellite = read_satellite(rest)
       if @satellites.any(other => other.name == satellite.name) { fail repeated(satellite.name) }
@@ -106,6 +107,18 @@ fn Draft.read(edit self, words: [Str]) {
     }
     else => fail expected("location, zone, dark, skyline or satellite, not {keyword}")
   }
+}
+
+// A wall has a foot and a top. Of three heights in one direction, the middle one would be ignored.
+fn Draft.add_corner(edit self, take corner: Corner) {
+  direction = compass.normalize(corner.azimuth)
+  edit count = @corner_counts.get_or_insert(direction.bits(), 0)
+  if count == 2 {
+    fail BadLine { message: "direction {direction} already has two heights" }
+  }
+
+  count += 1
+  @corners.push(corner)
 }
 
 fn read_corner(words: [Str]) -> Corner {

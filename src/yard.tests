@@ -65,6 +65,34 @@ test "nothing may be given twice" {
   expect complaint("{station}\n{station}") == "2: Space Station is given twice"
 }
 
+test "a third height in one direction is refused, however the direction is written" {
+  expect complaint("skyline 90 10\nskyline 90 50\nskyline 90 20")
+    == "3: direction 90 already has two heights"
+  expect complaint("skyline E 10\nskyline 90.0 50\nskyline S 5\nskyline e 20")
+    == "4: direction 90 already has two heights"
+  expect complaint("skyline N 10\nskyline 360 50\nskyline {each("0", "-0", "360")} 20")
+    == "3: direction 0 already has two heights"
+}
+
+type Quarter = Int where 0 <= it <= 4
+type Quarters = List<Quarter> where it.size <= 8
+
+test "a skyline is refused exactly if one of its lines would be ignored" (quarters: Quarters) {
+  corners = List.filled_by(quarters.size, at => {
+    Corner { azimuth: 90.0 * F64(quarters[at]), height: 10.0 }
+  })
+
+  // Each line is raised in turn, to see whether that shows between any two of the directions.
+  has_effect = List.filled_by(corners.size, at => {
+    var raised = copy corners
+    raised[at].height = 50.0
+    [45.0, 135.0, 225.0, 315.0].any(azimuth => Skyline(raised).height_at(azimuth) > 10.0)
+  })
+
+  lines = corners.map(corner => "\nskyline {corner.azimuth} {corner.height}")
+  expect (complaint(place + station + lines.join("")) == "accepted") == not has_effect.has(false)
+}
+
 test "a stray line is accepted or blamed, and never panics" (keyword: u8, rest: Text) {
   keywords = ["location", "zone", "dark", "skyline", "satellite"]
   answer = complaint("{place}{station}\n{keywords[keyword % 5]} {rest.replace("\n", " ")}")
