@@ -124,8 +124,7 @@ fn Draft.add_corner(edit self, take corner: Corner) {
 fn read_corner(words: [Str]) -> Corner {
   [direction, height, ..] = words else fail expected("skyline DIRECTION HEIGHT")
 
-  // A number after the height is more likely to be a second corner than a name.
-  if words.get(2) is some(word) and word.to_float() is not none {
+  if hides_corner(words[2..]) {
     fail expected("one direction and one height on each skyline line")
   }
 
@@ -134,6 +133,20 @@ fn read_corner(words: [Str]) -> Corner {
     height: number(:height, height),
     label: words[2..].join(" "),
   }
+}
+
+// A name that starts with a number, or has a direction and then a number, is more likely to be a
+// second corner.
+fn hides_corner(name: [Str]) -> Bool {
+  for at, word in name {
+    if word.to_float() is not none and (at == 0 or is_direction(name[at - 1])) { return true }
+  }
+
+  false
+}
+
+fn is_direction(word: Str) -> Bool {
+  compass.from_name(word) is not none or word.to_float() is not none
 }
 
 fn read_satellite(words: [Str]) -> Satellite {

@@ -74,6 +74,12 @@ test "a third height in one direction is refused, however the direction is writt
     == "3: direction 0 already has two heights"
 }
 
+test "a second corner on a line isn't taken for a name" {
+  expect complaint("skyline N 5 {each("20", "E 20", "house 90 20", "house skyline e 20 oak")}")
+    == "1: expected one direction and one height on each skyline line"
+  expect complaint("{place}{station}\nskyline N 5 {each("oak 2", "E wing")}") == "accepted"
+}
+
 type Quarter = Int where 0 <= it <= 4
 type Quarters = List<Quarter> where it.size <= 8
 
