@@ -1,4 +1,4 @@
-// All times in this program are whole seconds since 1970 in UTC, so none is ever rounded.
+// All times of passes are whole seconds since 1970 in UTC, so none is ever rounded.
 
 pub const minute = 60
 pub const hour = 60 * minute

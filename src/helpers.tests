@@ -25,7 +25,7 @@ pub fn overhead_at(when: Str, fence: F64 = 0.0, altitude: F64 = 500.0) -> Track 
       skyline: Skyline([Corner { azimuth: 0.0, height: fence }]),
       dark_depth: 6.0,
     },
-    orbit: Orbit(Elements { altitude, inclination: 0.0, node, phase: 0.0, epoch }),
+    orbit: Orbit(Elements { altitude, inclination: 0.0, node, phase: 0.0, epoch: F64(epoch) }),
   }
 }
 
@@ -50,7 +50,7 @@ pub fn AnyTrack.track(self) -> Track {
       inclination: F64(@inclination),
       node: F64(2 * @node),
       phase: F64(2 * @phase),
-      epoch: 0,
+      epoch: 0.0,
     }),
   }
 }

@@ -12,7 +12,7 @@ pub data Elements {
   inclination: F64,
   node: F64,   // The right ascension at which it crosses the equator northward, at `epoch`.
   phase: F64,  // How far the satellite is past that crossing, at `epoch`.
-  epoch: Int,
+  epoch: F64,  // Seconds since 1970. Published epochs have a fraction.
 }
 
 // The rates are in radians a second.
@@ -33,7 +33,7 @@ pub fn Orbit.new(elements: Elements) -> Orbit {
 }
 
 pub fn Orbit.position(self, second: Int) -> Vector {
-  elapsed = F64(second) - F64(@elements.epoch)
+  elapsed = F64(second) - @elements.epoch
   phase = @elements.phase.to_radians() + @phase_rate * elapsed
   node = @elements.node.to_radians() + @node_rate * elapsed
   tilt = @elements.inclination.to_radians()

@@ -2,7 +2,7 @@ import ./clock
 import ./helpers { is_near }
 
 fn circle(altitude: F64, inclination: F64) -> Orbit {
-  Orbit(Elements { altitude, inclination, node: 0.0, phase: 0.0, epoch: 0 })
+  Orbit(Elements { altitude, inclination, node: 0.0, phase: 0.0, epoch: 0.0 })
 }
 
 fn degrees_a_day(rate: F64) -> F64 { rate.to_degrees() * F64(clock.day) }
@@ -25,7 +25,8 @@ test "a geostationary satellite stays over one spot" {
 test "at its epoch, the satellite is where the elements put it" {
   epoch = 1_800_000_000
   node = earth.sidereal_angle(epoch).to_degrees()  // Over longitude 0.
-  orbit = Orbit(Elements { altitude: 500.0, inclination: 30.0, node, phase: 90.0, epoch })
+  orbit =
+    Orbit(Elements { altitude: 500.0, inclination: 30.0, node, phase: 90.0, epoch: F64(epoch) })
   expected = vec3(0.0, 0.75.sqrt(), 0.5).scale(6878.137)  // Over 30° north, 90° east.
   expect (orbit.position(epoch) - expected).length() < 0.001
 }

@@ -171,7 +171,7 @@ fn read_satellite(words: [Str]) -> Satellite {
     inclination: number(:inclination, values["inclination"]),
     node: number(:node, values["node"]),
     phase: number(:phase, values["phase"]),
-    epoch: epoch.seconds(),
+    epoch: F64(epoch.micros()) / 1_000_000.0,
   }
 
   Satellite { name: words[..name_size].join(" "), orbit: Orbit(elements) }

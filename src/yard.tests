@@ -1,4 +1,4 @@
-import ./helpers { at }
+import ./helpers { at, is_near }
 
 const place = "location 40 -105.5\nzone America/Denver\n"
 
@@ -21,7 +21,7 @@ test "every line of a file is read" {
   expect read.sky == Sky { site: Site(40.0, -105.5), skyline: Skyline(corners), dark_depth: 12.0 }
   expect read.zone.name() == "America/Denver"
 
-  epoch = at("2027-01-01T00:00:00Z")
+  epoch = F64(at("2027-01-01T00:00:00Z"))
   elements = Elements { altitude: 420.0, inclination: 51.6, node: -3.0, phase: 4.0, epoch }
   expect read.satellites == [Satellite { name: "Space Station", orbit: Orbit(elements) }]
 }
@@ -55,6 +55,15 @@ test "an orbit has to be whole" {
   expect complaint(station.replace("420", "42"))
     == "1: altitude must be from 100 to 1500000, not 42"
   expect complaint(station.replace("Z", "")) == "1: expected an epoch such as 2027-01-01T00:00:00Z"
+}
+
+test "an epoch's fraction of a second and its offset from UTC aren't dropped" {
+  start = at("2027-01-01T00:00:00Z")
+  position = parse(place + station).satellites[0].orbit.position(start)
+  late = parse(place + station.replace("00:00:00Z", "02:00:00.75+02:00")).satellites[0].orbit
+
+  // It flies at 7.66 km a second.
+  expect is_near((late.position(start) - position).length(), 0.75 * 7.66, 0.01)
 }
 
 test "nothing may be given twice" {
