@@ -6,6 +6,9 @@ import ./earth { Vector }
 const gravity = 398_600.4418
 const j2 = 0.00108263
 
+// Thousands of years from its epoch, rounding can lengthen a second's flight by a part in 10,000.
+const rounding_margin = 1.001
+
 // An orbit as its owner gives it. The angles are in degrees.
 pub data Elements {
   altitude: F64,  // Kilometers above the equator.
@@ -43,5 +46,5 @@ pub fn Orbit.position(self, second: Int) -> Vector {
 
 // No one on the ground sees the satellite move faster than this many kilometers a second.
 pub fn Orbit.speed_limit(self) -> F64 {
-  @radius * (@phase_rate + (@node_rate - earth.spin_rate).abs())
+  rounding_margin * @radius * (@phase_rate + (@node_rate - earth.spin_rate).abs())
 }

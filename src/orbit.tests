@@ -1,5 +1,5 @@
 import ./clock
-import ./helpers { is_near }
+import ./helpers { AnyTrack, Second, is_near }
 
 fn circle(altitude: F64, inclination: F64) -> Orbit {
   Orbit(Elements { altitude, inclination, node: 0.0, phase: 0.0, epoch: 0.0 })
@@ -31,8 +31,17 @@ test "at its epoch, the satellite is where the elements put it" {
   expect (orbit.position(epoch) - expected).length() < 0.001
 }
 
-test "no satellite beats its speed limit" (above_100: u16, inclination: u8, second: u32) {
-  orbit = circle(100.0 + F64(above_100), F64(inclination))
-  moved = orbit.position(Int(second) + 1) - orbit.position(second)
+test "no satellite beats its speed limit" (given: AnyTrack, second: Second) {
+  orbit = Orbit(given.elements())
+  moved = orbit.position(second + 1) - orbit.position(second)
   expect moved.length() <= orbit.speed_limit()
+}
+
+test "rounding doesn't beat the speed limit, thousands of years from the epoch" {
+  (altitude, inclination) = each((111.0, 179.0), (100.0, 180.0), (1_500_000.0, 180.0))
+  orbit = Orbit(Elements { altitude, inclination, node: 0.0, phase: 0.0, epoch: 96_905_189_653.0 })
+  start = each(0, helpers.at("0001-01-01T00:00:00Z"), helpers.at("9999-01-01T00:00:00Z"))
+  for second in start..start + 1000 {
+    expect (orbit.position(second + 1) - orbit.position(second)).length() <= orbit.speed_limit()
+  }
 }

@@ -1,4 +1,4 @@
-import ./helpers { AnyTrack, at, overhead_at }
+import ./helpers { AnyTrack, Second, at, overhead_at }
 
 fn around(when: Str, reach: Int) -> Span { Span { start: at(when) - reach, end: at(when) + reach } }
 
@@ -25,9 +25,9 @@ test "a glimpse of one second is found" {
   expect found[0].stretches[1] == glimpse
 }
 
-test "the search agrees with looking at every second" (given: AnyTrack, start: u32) {
+test "the search agrees with looking at every second" (given: AnyTrack, start: Second) {
   track = given.track()
-  window = Span { start, end: Int(start) + 3 * clock.hour }
+  window = Span { start, end: start + 3 * clock.hour }
   var recorded: List<Sight?> = List.filled(window.size(), none)
   for pass in find(track, window) {
     for stretch in pass.stretches {

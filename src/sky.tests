@@ -1,4 +1,6 @@
-import ./helpers { AnyTrack, at, overhead_at }
+import random
+import ./clock
+import ./helpers { AnyTrack, Second, at, overhead_at, random_second }
 
 fn sight_overhead(when: Str, fence: F64 = 0.0) -> Sight? {
   overhead_at(when, fence).sight(at(when))
@@ -23,8 +25,55 @@ test "a point that's level with the skyline isn't above it" {
   expect fenced.is_open_at(SkyPoint { azimuth: 10.0, elevation: 30.001 })
 }
 
-test "a satellite stays down for as long as it's said to" (given: AnyTrack, start: u32) {
+test "a satellite stays down for as long as it's said to" (given: AnyTrack, start: Second) {
   track = given.track()
   if track.is_up(start) { return }
   for wait in 0..track.seconds_down(start) { expect track.sight(start + wait) is none }
+}
+
+// Tries the leap from every second of a day, as `passes.can_leap` does. Returns the fewest seconds
+// by which one falls short of a rise, which is negative if it skips one, or none if there's no
+// rise.
+fn room_before_rise(track: Track, start: Int) -> Int? {
+  var room: Int? = none, next_up: Int? = none
+  for second in reverse start..start + clock.day {
+    if track.is_up(second) {
+      next_up = second
+    } else if next_up is some(rise) and track.seconds_down(second) > 1 {
+      spare = rise - (second + track.seconds_down(second))
+      room = min(room else spare, spare)
+    }
+  }
+
+  room
+}
+
+test "no leap skips a rise, for yards, orbits and dates from all over their ranges" {
+  var rng = random.new(1), rising = 0
+  for _ in 0..100 {
+    track = AnyTrack.random(edit rng).track()
+    room = room_before_rise(track, random_second(edit rng)) else continue
+    expect room >= 0
+    rising += 1
+  }
+
+  expect rising >= 75
+}
+
+// Over the equator, a far satellite that goes against the Earth's spin rises straight up at full
+// speed, so a leap has nothing to spare.
+test "no leap skips a rise that's as fast as a rise can be" {
+  given = AnyTrack {
+    latitude: 0,
+    longitude: each(-180, 77),
+    altitude: each(100, 20_000, 66_000, 384_000, 1_500_000),
+    inclination: each(0, 180),
+    node: 0,
+    phase: 0,
+    epoch: 0,
+  }
+
+  rooms = [0, clock.day / 2].filter_map(start => room_before_rise(given.track(), start))
+  expect rooms.all(room => room >= 0)
+  if given.inclination == 180 and given.altitude >= 20_000 { expect rooms.min() is some(0 | 1) }
 }
