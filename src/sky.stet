@@ -48,6 +48,10 @@ pub fn Track.sight(self, second: Int) -> Sight? {
   claim if result == :shadowed { not @is_sunlit(second) }
   claim if result == :twilight { not @sky.is_dark(second) }
 
+  // If several things hide it, the skyline counts first, and then the shadow.
+  claim if result == :shadowed or result == :twilight { @sky.is_open_at(@point(second)) }
+  claim if result == :twilight { @is_sunlit(second) }
+
   if not @is_up(second) { return none }
   if not @sky.is_open_at(@point(second)) { return :blocked }
   if not @is_sunlit(second) { return :shadowed }
