@@ -28,10 +28,82 @@ pub data Flyover { satellite: Size, pass: Pass }
 pub type Month {
   pub readonly yard: Yard,
   pub readonly nights: List<Night>,
-  pub readonly flyovers: List<Flyover>,  // In the order that they rise.
+  pub readonly flyovers: List<Flyover>,
+  pub readonly searched: Span,  // The time that was searched for passes.
+}
+  claim every flyover in @flyovers { flyover.is_true_to(@yard, @searched) }
+  claim misses_none(@flyovers, @yard, @searched)
+  claim repeats_none(@flyovers)
+  claim is_in_order(@flyovers)
+
+  // The nights follow each other with no gap, and the search went a day past them at each end.
+  claim @nights.size == night_count and @searched.size() == (night_count + 2) * clock.day
+  claim every index, night in @nights {
+    night.span.start == @searched.start + (index + 1) * clock.day
+      and night.span.end == night.span.start + clock.day
+  }
+
+  claim every night in @nights {
+    night.has_hours_inside() and night.lists_each_once(@flyovers)
+  }
+
+// The satellite that the pass is given to really flies it, from rise to set.
+pub spec fn Flyover.is_true_to(self, home: Yard, window: Span) -> Bool {
+  @satellite < home.satellites.size
+    and @pass.is_true_to(home.track(@satellite))
+    and @pass.is_whole_within(home.track(@satellite), window)
+}
+
+// Whenever a satellite is up, one of its own passes is under way.
+pub spec fn misses_none(flyovers: [Flyover], home: Yard, window: Span) -> Bool {
+  every satellite in 0..home.satellites.size {
+    every second in window.start..window.end {
+      if passes.can_leap(home.track(satellite), window) and home.track(satellite).is_up(second) {
+        any flyover in flyovers {
+          flyover.satellite == satellite and flyover.pass.span.has(second)
+        }
+      }
+    }
+  }
+}
+
+// A satellite is down between any two of its passes, so none is found twice or split in two.
+spec fn repeats_none(flyovers: [Flyover]) -> Bool {
+  every i in 0..flyovers.size {
+    every j in i + 1..flyovers.size { are_apart(flyovers[i], flyovers[j]) }
+  }
+}
+
+spec fn are_apart(one: Flyover, other: Flyover) -> Bool {
+  one.satellite != other.satellite
+    or one.pass.span.end < other.pass.span.start
+    or other.pass.span.end < one.pass.span.start
+}
+
+spec fn is_in_order(flyovers: [Flyover]) -> Bool {
+  every i in 1..flyovers.size {
+    flyovers[i - 1].pass.span.start <= flyovers[i].pass.span.start
+  }
+}
+
+pub spec fn Night.has_hours_inside(self) -> Bool {
+  if @sun_down is some(hours) { @span.start <= hours.start < hours.end <= @span.end } else { true }
+}
+
+// The night lists each pass that's up while the Sun is down, in order, and no other.
+pub spec fn Night.lists_each_once(self, all: [Flyover]) -> Bool {
+  is_exact = every index, flyover in all {
+    @flyovers.has(index) == (@sun_down is some(hours) and flyover.pass.span.overlaps(hours))
+  }
+
+  is_exact
+    and (every index in @flyovers { index < all.size })
+    and every i in 1..@flyovers.size { @flyovers[i - 1] < @flyovers[i] }
 }
 
 pub fn Month.new(take home: Yard, first: FirstNight) -> Month {
+  claim identical(result.yard, home)
+
   start = solar_noon(home, first)
 
   // A day more at each end finds the rise and set of a pass that's under way there.
@@ -48,7 +120,7 @@ pub fn Month.new(take home: Yard, first: FirstNight) -> Month {
     }
   })
 
-  Month { yard: home, nights, flyovers }
+  Month { yard: home, nights, flyovers, searched: window }
 }
 
 // Returns the month's earliest sunset and latest sunrise, in seconds from the start of a night.
@@ -72,19 +144,56 @@ pub fn tonight(home: Yard, now: Int) -> Date {
 }
 
 fn find_flyovers(home: Yard, window: Span) -> List<Flyover> {
+  claim every flyover in result { flyover.is_true_to(home, window) }
+  claim misses_none(result, home, window)
+  claim repeats_none(result)
+  claim is_in_order(result)
+
   tracks = List.filled_by(home.satellites.size, satellite => home.track(satellite))
+  merge(cores.map(tracks, track => passes.find(track, window)))
+}
+
+// Takes a list of passes for each satellite.
+fn merge(found: [List<Pass>]) -> List<Flyover> {
+  proved require every list in found { passes.are_in_turn(list) }
+
+  claim is_taken_from(result, found) and has_all_of(result, found)
+  claim repeats_none(result) and is_in_order(result)
+
   var flyovers = List<Flyover>()
-  for satellite, found in cores.map(tracks, track => passes.find(track, window)) {
-    for pass in found { flyovers.push(Flyover { satellite, pass }) }
+  for satellite, list in found {
+    invariant every flyover in flyovers { flyover.satellite < satellite }
+    invariant is_taken_from(flyovers, found)
+    invariant has_all_of(flyovers, found[..satellite])
+    invariant repeats_none(flyovers)
+
+    flyovers.append(list.map(pass => Flyover { satellite, pass }))
   }
 
+  spec unsorted = flyovers
   flyovers.sort_by_int(flyover => flyover.pass.span.start)
+  proof permutation_all_pairs(flyovers, unsorted, (one, other) => are_apart(one, other))
   flyovers
+}
+
+spec fn is_taken_from(flyovers: [Flyover], found: [List<Pass>]) -> Bool {
+  every flyover in flyovers {
+    flyover.satellite < found.size and found[flyover.satellite].has(flyover.pass)
+  }
+}
+
+spec fn has_all_of(flyovers: [Flyover], found: [List<Pass>]) -> Bool {
+  every satellite, list in found {
+    every pass in list {
+      any flyover in flyovers { flyover.satellite == satellite and flyover.pass == pass }
+    }
+  }
 }
 
 fn up_during(flyovers: [Flyover], hours: Span) -> List<Size> {
   // Each pass that's up in those hours is listed once, and no other is.
   claim every index, flyover in flyovers { result.has(index) == flyover.pass.span.overlaps(hours) }
+  claim every index in result { index < flyovers.size }
   claim every i in 1..result.size { result[i - 1] < result[i] }
 
   var found = List<Size>()
@@ -109,6 +218,10 @@ fn solar_noon(home: Yard, date: Date) -> Int {
 }
 
 fn find_sun_down(overhead: Sky, span: Span) -> Span? {
+  claim if result is some(hours) and span.size() == clock.day {
+    span.start <= hours.start < hours.end <= span.end
+  }
+
   var found: Span? = none
   for second in span.start..span.end by clock.minute {
     if overhead.sun_elevation(second) < sunset_margin {

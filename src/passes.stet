@@ -39,16 +39,30 @@ pub spec fn can_leap(track: Track, window: Span) -> Bool {
   }
 }
 
+// The pass runs from the satellite's rise to its set, unless an end of `window` cuts it.
+pub spec fn Pass.is_whole_within(self, track: Track, window: Span) -> Bool {
+  window.start <= @span.start
+    and @span.end <= window.end
+    and (@span.end == window.end or track.sight(@span.end) is none)
+    and (@span.start == window.start
+      or track.sight(@span.start - 1) is none
+      or not can_leap(track, window))
+}
+
+// Each pass has set before any later one rises.
+pub spec fn are_in_turn(found: [Pass]) -> Bool {
+  every i in 0..found.size {
+    every j in i + 1..found.size { found[i].span.end < found[j].span.start }
+  }
+}
+
 // Returns the passes within `window`, in order. One that crosses an end of it is cut there.
 pub fn find(track: Track, window: Span) -> List<Pass> {
   claim every pass in result { pass.is_true_to(track) }
 
   // No pass is split: each goes on until the satellite has set, and the next begins after that.
-  claim every pass in result {
-    pass.span.end == window.end or track.sight(pass.span.end) is none
-  }
-
-  claim every i in 1..result.size { result[i - 1].span.end < result[i].span.start }
+  claim every pass in result { pass.is_whole_within(track, window) }
+  claim are_in_turn(result)
 
   // No second is missed.
   claim if can_leap(track, window) {
@@ -62,6 +76,10 @@ pub fn find(track: Track, window: Span) -> List<Pass> {
   var found = List<Pass>(), now = window.start
   while now < window.end {
     invariant every pass in found { pass.span.end <= now }
+    invariant window.start <= now
+    invariant if can_leap(track, window) and window.start < now < window.end {
+      track.sight(now - 1) is none or track.sight(now) is none
+    }
 
     invariant if can_leap(track, window) {
       every second in window.start..min(now, window.end) {

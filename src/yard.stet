@@ -16,6 +16,8 @@ pub data Satellite { name: Text, orbit: Orbit }
 pub data Yard { sky: Sky, longitude: F64, zone: Zone, satellites: List<Satellite> }
 
 pub fn Yard.track(self, satellite: Size) -> Track {
+  claim identical(result.sky, @sky) and identical(result.orbit, @satellites[satellite].orbit)
+
   Track { sky: @sky, orbit: @satellites[satellite].orbit }
 }
 
