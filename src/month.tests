@@ -53,6 +53,31 @@ test "the midnight sun leaves no night, and the polar night lasts from noon to n
   expect month_of(svalbard, "2027-12-01").nights.all(night => night.sun_down == night.span)
 }
 
+// The claims take a night's hours as given, and no sky is dark enough while the Sun is up.
+test "a night's hours hold every second of it that the Sun is down, and little more" {
+  (place, first) = each(
+    ("0 0", "2027-03-05"),  // The Sun sinks fastest here.
+    ("40 -105", "2027-01-06"),
+    ("-36.8 174.8", "9998-12-31"),
+    ("69.6 19", "2027-07-10"),  // The midnight sun ends, with a night of some minutes.
+    ("69.6 19", "2027-11-10"),  // The polar night begins.
+    ("89.8 -180", "2027-03-05"),
+    ("-90 0", "2027-03-05"),
+  )
+  found = month_of(midnight_file.replace("location 0 0", "location {place}"), first)
+  overhead = found.yard.sky
+  for night in found.nights {
+    hours = night.sun_down else Span { start: night.span.end, end: night.span.end }
+    for second in night.span.start..night.span.end {
+      if not hours.has(second) { expect overhead.sun_elevation(second) > 0.0 }
+    }
+
+    if night.sun_down is not none {
+      expect overhead.sun_elevation(hours.start) < 0.6 and overhead.sun_elevation(hours.end) < 0.6
+    }
+  }
+}
+
 test "tonight is last evening's night until sunrise" {
   home = yard.parse(backyard_file)
   expect "{tonight(home, at("2027-01-06T{each("00", "07")}:00:00-07:00"))}" == "2027-01-05"
