@@ -6,7 +6,7 @@ import ./sky { Sight, Track }
 pub data Change { second: Int, before: Sight?, after: Sight? }
 
 // The list has each second from `start` up to `end` at which the satellite's look changes.
-spec fn misses_none(changes: [Change], track: Track, start: Int, end: Int) -> Bool {
+pub spec fn misses_none(changes: [Change], track: Track, start: Int, end: Int) -> Bool {
   every second in start + 1..end {
     if track.sight(second) != track.sight(second - 1) {
       any change in changes { change.second == second }
@@ -14,15 +14,23 @@ spec fn misses_none(changes: [Change], track: Track, start: Int, end: Int) -> Bo
   }
 }
 
-spec fn Change.is_true_to(self, pass: Pass, track: Track) -> Bool {
+pub spec fn Change.is_true_to(self, pass: Pass, track: Track) -> Bool {
   pass.span.start <= @second <= pass.span.end
     and @before != @after
     and @before == (if pass.span.start < @second { track.sight(@second - 1) } else { none })
     and @after == (if @second < pass.span.end { track.sight(@second) } else { none })
 }
 
+pub spec fn is_in_order(changes: [Change]) -> Bool {
+  every i in 0..changes.size {
+    every j in i + 1..changes.size { changes[i].second < changes[j].second }
+  }
+}
+
 // Returns them in order, from the rise to the set.
 pub fn during(pass: Pass) -> List<Change> {
+  claim is_in_order(result) and result.size >= 2
+  claim result[0].second == pass.span.start and result[result.size - 1].second == pass.span.end
   claim every track: Track {
     if pass.is_true_to(track) {
       misses_none(result, track, pass.span.start, pass.span.end)
@@ -33,6 +41,12 @@ pub fn during(pass: Pass) -> List<Change> {
   var found = List<Change>(), before: Sight? = none
   for done, stretch in pass.stretches {
     invariant if done == 0 { before is none } else { before == pass.stretches[done - 1].sight }
+    invariant found.size == done and is_in_order(found)
+    invariant if done > 0 {
+      found[0].second == pass.span.start
+        and every change in found { change.second < pass.stretches[done - 1].span.end }
+    }
+
     invariant every track: Track {
       if pass.is_true_to(track) {
         every change in found { change.is_true_to(pass, track) }
@@ -56,7 +70,14 @@ pub fn during(pass: Pass) -> List<Change> {
 // Whether someone in the yard would see this happen.
 pub fn Change.is_seen(self) -> Bool { @before == :visible or @after == :visible }
 
-pub fn Change.description(self) -> Str { describe(@before, @after) }
+pub fn Change.description(self) -> Str {
+  // The arc is labeled with the first word.
+  claim result.starts_with("appears ") == (@after == :visible)
+  claim (result.starts_with("fades ") or result.starts_with("vanishes "))
+    == (@before == :visible and @after != :visible)
+
+  describe(@before, @after)
+}
 
 table describe(before: Sight?, after: Sight?) -> Str {
   some(:blocked)  | some(:visible)  => "appears from behind the skyline"

@@ -14,6 +14,32 @@ pub spec fn Stretch.follows(self, earlier: Stretch) -> Bool {
   @span.start == earlier.span.end and @sight != earlier.sight
 }
 
+// The stretches record every second of `span` as it looks, in order, and each is as long as it can
+// be.
+pub spec fn are_exact(stretches: [Stretch], track: Track, span: Span) -> Bool {
+  are_true = every stretch in stretches { stretch.is_whole_within(track, span) }
+  are_true and cover(stretches, span) and are_in_order(stretches)
+}
+
+pub spec fn Stretch.is_whole_within(self, track: Track, whole: Span) -> Bool {
+  @is_true_to(track)
+    and whole.start <= @span.start < @span.end <= whole.end
+    and (@span.start == whole.start or track.sight(@span.start - 1) != @sight)
+    and (@span.end == whole.end or track.sight(@span.end) != @sight)
+}
+
+pub spec fn cover(stretches: [Stretch], span: Span) -> Bool {
+  every second in span.start..span.end {
+    any stretch in stretches { stretch.span.has(second) }
+  }
+}
+
+pub spec fn are_in_order(stretches: [Stretch]) -> Bool {
+  every i in 0..stretches.size {
+    every j in i + 1..stretches.size { stretches[i].span.end <= stretches[j].span.start }
+  }
+}
+
 // One trip across the sky, from horizon to horizon.
 pub type Pass { pub readonly span: Span, pub readonly stretches: List<Stretch> }
   // The stretches fill the pass with no gap or overlap, and each differs from the one before.
@@ -26,6 +52,36 @@ pub type Pass { pub readonly span: Span, pub readonly stretches: List<Stretch> }
 // Every second of the pass is recorded as it looks from the yard.
 pub spec fn Pass.is_true_to(self, track: Track) -> Bool {
   every stretch in @stretches { stretch.is_true_to(track) }
+}
+
+// Returns the stretches that are in `part` of the pass, cut to fit it.
+pub fn Pass.stretches_in(self, part: Span) -> List<Stretch> {
+  require @span.start <= part.start and part.start < part.end and part.end <= @span.end
+
+  claim every track: Track {
+    if @is_true_to(track) { are_exact(result, track, part) }
+  }
+
+  proof stretches_fill(self, @stretches.size)
+  inside = @stretches.filter(stretch => stretch.span.overlaps(part))
+  inside.map(stretch => Stretch { ..stretch, span: stretch.span.cut_to(part) })
+}
+
+// The first `count` stretches fill the pass from its start.
+pub proof fn stretches_fill(pass: Pass, count: Int) {
+  require 1 <= count <= pass.stretches.size
+
+  claim are_in_order(pass.stretches[..count])
+  claim every stretch in pass.stretches[..count] {
+    pass.span.start <= stretch.span.start and stretch.span.end <= pass.stretches[count - 1].span.end
+  }
+
+  claim cover(pass.stretches, Span {
+    start: pass.span.start,
+    end: pass.stretches[count - 1].span.end,
+  })
+
+  if count > 1 { stretches_fill(pass, count - 1) }
 }
 
 // The search may leap as far as `seconds_down` says. This rests on trigonometry, so it's tested.
