@@ -37,22 +37,41 @@ pub type App {
   // Nothing that the user does changes a pass.
   claim every method { identical(@month, old @month) }
 
+  claim @night_index < @month.nights.size
+  claim if @selected is some(index) { @month.nights[@night_index].flyovers.has(index) }
+
 pub fn App.new(take forecast: Month) -> App {
   var state = App { time_of_night: forecast.night_hours().start, month: Frozen.of(forecast) }
-  state.select_nearest()
+  state.select_nearest(0)
   state
 }
 
 pub fn App.night(self) -> read Night { @month.nights[@night_index] }
 
-pub fn App.arc(self) -> Arc? { Arc(@month, @night(), try @selected) }
+// Returns the selected pass, for its summary and its arc.
+pub fn App.arc(self) -> Arc? {
+  claim (result is none) == (@selected is none)
+  claim if result is some(pass) and @selected is some(index) {
+    pass.shows(@month.flyovers[index], @month.yard, @night())
+  }
+
+  // What's given as a rise or a set is never just an end of the month.
+  claim if result is some(pass) and pass.is_whole {
+    not pass.track.is_up(pass.span.end)
+      and if passes.can_leap(pass.track, @month.searched) {
+        not pass.track.is_up(pass.span.start - 1)
+      }
+  }
+
+  Arc(@month, @night(), try @selected)
+}
 
 // Returns the part of `night` that the strip shows. Zooming in centers it on the selected pass.
 pub fn App.shown_span(self, night: Night) -> Span {
   whole = @month.night_hours().shifted(night.span.start)
   seconds = @zoom.seconds else return whole
   reach = min(seconds, whole.size()) / 2
-  center = if @selected is some(index) { @time_of(index) } else { @time_of_night }
+  center = if @selected is some(index) { @time_of(index, @night()) } else { @time_of_night }
   Span { start: center - reach, end: center + reach }.shifted(night.span.start)
 }
 
@@ -68,6 +87,8 @@ fn App.shown_parts(self, index: Size) -> List<Stretch> {
 
 // Returns the passes that can be selected in `night`.
 fn App.shown_flyovers(self, night: Night) -> List<Size> {
+  claim every index in result { night.flyovers.has(index) }
+
   night.flyovers.filter(index => @shown_parts(index).any(part => part.span.overlaps(night.span)))
 }
 
@@ -85,28 +106,40 @@ pub fn App.cycle_satellites(edit self) {
 }
 
 fn App.reselect_if_hidden(edit self) {
-  if not @shown_flyovers(@night()).any(index => index == @selected) { @select_nearest() }
+  if not @shown_flyovers(@night()).any(index => index == @selected) {
+    @select_nearest(@night_index)
+  }
 }
 
 pub fn App.open_arc(edit self) {
+  claim identical(@arc(), (old self).arc())
+
   if @selected is not none { @is_arc_open = true }
 }
 
-pub fn App.close_arc(edit self) { @is_arc_open = false }
+pub fn App.close_arc(edit self) {
+  claim identical(@arc(), (old self).arc())
+
+  @is_arc_open = false
+}
 
 // The arc is one step past the strip's closest zoom.
 pub fn App.zoom_in(edit self) {
+  claim identical(@arc(), (old self).arc())
+
   if Zoom.all.get(Int(@zoom) + 1) is some(closer) { @zoom = closer } else { @open_arc() }
 }
 
-pub fn App.zoom_out(edit self) { @zoom = Zoom.all.get(Int(@zoom) - 1) else return }
+pub fn App.zoom_out(edit self) {
+  claim identical(@arc(), (old self).arc())
+
+  @zoom = Zoom.all.get(Int(@zoom) - 1) else return
+}
 
 // Stops at either end of the month.
 pub fn App.move_nights(edit self, count: Int) {
   target = (@night_index + count).clamp(0, month.night_count - 1)
-  if target == @night_index { return }
-  @night_index = target
-  @select_nearest()
+  if target != @night_index { @select_nearest(target) }
 }
 
 // Selects the neighboring pass, which may be in another night. Stays put if there's none.
@@ -127,19 +160,24 @@ pub fn App.move_pass(edit self, direction: Direction) {
 }
 
 fn App.select(edit self, night_index: Size, flyover: Size) {
+  proved require night_index < @month.nights.size, @month.nights[night_index].flyovers.has(flyover)
+
   @night_index = night_index
   @selected = flyover
   @marked_change = 0
-  @time_of_night = @time_of(flyover)
+  @time_of_night = @time_of(flyover, @night())
 }
 
-fn App.select_nearest(edit self) {
+fn App.select_nearest(edit self, night_index: Size) {
+  night = @month.nights[night_index]
+  nearest = @shown_flyovers(night).min_by(index => (@time_of(index, night) - @time_of_night).abs())
+  @night_index = night_index
+  @selected = nearest
   @marked_change = 0
-  @selected = @shown_flyovers(@night()).min_by(index => (@time_of(index) - @time_of_night).abs())
 }
 
-// Returns the middle of a pass's time in the selected night, in seconds from that night's start.
-fn App.time_of(self, flyover: Size) -> Int {
-  hours = @night().sun_down else panic("a night with a pass has a sunset")
-  @month.flyovers[flyover].pass.span.cut_to(hours).middle() - @night().span.start
+// Returns the middle of a pass's time in `night`, in seconds from that night's start.
+fn App.time_of(self, flyover: Size, night: Night) -> Int {
+  hours = night.sun_down else panic("a night with a pass has a sunset")
+  @month.flyovers[flyover].pass.span.cut_to(hours).middle() - night.span.start
 }
