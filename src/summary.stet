@@ -7,12 +7,7 @@ import ./sky { Sight }
 import ./yard { Yard }
 
 pub fn overview(pass: Arc, home: Yard) -> Text {
-  hours = if pass.is_whole {
-    "{times(pass.span, home)} {home.format("%Z", pass.span.end)}"
-  } else {
-    "for more than a day"
-  }
-
+  hours = if pass.is_whole { zoned_times(pass.span, home) } else { "for more than a day" }
   top = pass.track.point(pass.peak)
   "{pass.name} is up {hours}, and reaches {top.elevation.to_fixed(0)}° in the {compass.name(top.azimuth)}"
 }
@@ -40,6 +35,13 @@ pub fn change_line(change: Change, pass: Arc, home: Yard) -> Text {
 }
 
 fn times(span: Span, home: Yard) -> Text { "{home.time(span.start)}–{home.time(span.end)}" }
+
+// If the clocks change during the span, its start needs its own zone.
+fn zoned_times(span: Span, home: Yard) -> Text {
+  (start_zone, end_zone) = (home.format(" %Z", span.start), home.format(" %Z", span.end))
+  own_zone = if start_zone == end_zone { "" } else { start_zone }
+  "{home.time(span.start)}{own_zone}–{home.time(span.end)}{end_zone}"
+}
 
 fn duration(seconds: Int) -> Text {
   if seconds < clock.minute { return "{seconds}s" }

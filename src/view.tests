@@ -91,6 +91,13 @@ test "a pass's times are the same at every zoom and size" {
   expect text.contains("Not visible: blocked, shadowed")
 }
 
+test "a pass during which the clocks go back has each time in its own zone" {
+  file = midnight_file.replace("UTC", "Europe/London").replace("03-21T00", "10-31T01")
+  state = App(month_of(file.replace("178.2883", "54.1"), "2027-10-30"))
+  expect screen(state, right.repeat(3)).contains("Owl is up 00:12:51–00:25:11 BST,")
+  expect screen(state, right.repeat(4)).contains("Owl is up 01:53:51 BST–01:06:11 GMT,")
+}
+
 test "Enter or a last zoom opens the arc, and going back leaves the strip as it was" {
   state = midnight()
   opened = screen(state, "\r")
