@@ -7,6 +7,14 @@ import ./sky { Sight }
 import ./yard { Yard }
 
 pub fn overview(pass: Arc, home: Yard) -> Text {
+  claim result.starts_with(
+    if pass.is_whole {
+      "{pass.name} is up {zoned_times(pass.span, home)},"
+    } else {
+      "{pass.name} is up for more than a day,"
+    }
+  )
+
   hours = if pass.is_whole { zoned_times(pass.span, home) } else { "for more than a day" }
   top = pass.track.point(pass.peak)
   "{pass.name} is up {hours}, and reaches {top.elevation.to_fixed(0)}° in the {compass.name(top.azimuth)}"
@@ -14,6 +22,10 @@ pub fn overview(pass: Arc, home: Yard) -> Text {
 
 // Says when the pass can be seen, or else why it can't.
 pub fn visibility(pass: Arc, home: Yard) -> Text {
+  claim result.starts_with("Visible")
+    == any second in pass.span.start..pass.span.end { pass.track.can_be_seen(second) }
+  claim result.starts_with("Not visible") or result.ends_with(listed(pass.visible_spans(), home))
+
   seen = pass.visible_spans()
   if seen.is_empty() {
     reasons = Sight.all.filter(sight => pass.stretches.any(stretch => stretch.sight == sight))
@@ -21,11 +33,13 @@ pub fn visibility(pass: Arc, home: Yard) -> Text {
   }
 
   total = duration(seen.sum(span => span.size()))
-  "Visible for {total}: {seen.map(span => times(span, home)).join(", ")}"
+  "Visible for {total}: {listed(seen, home)}"
 }
 
 // Says when and where a change happens, in columns that line up.
 pub fn change_line(change: Change, pass: Arc, home: Yard) -> Text {
+  claim result.starts_with(home.time(change.second)) and result.ends_with(change.description())
+
   point = pass.track.point(change.second)
   direction = compass.name(point.azimuth).pad_end(3)
 
@@ -34,10 +48,14 @@ pub fn change_line(change: Change, pass: Arc, home: Yard) -> Text {
   "{home.time(change.second)}  {direction} {height}°  {change.description()}"
 }
 
-fn times(span: Span, home: Yard) -> Text { "{home.time(span.start)}–{home.time(span.end)}" }
+fn listed(spans: [Span], home: Yard) -> Text {
+  spans.map(span => "{home.time(span.start)}–{home.time(span.end)}").join(", ")
+}
 
 // If the clocks change during the span, its start needs its own zone.
 fn zoned_times(span: Span, home: Yard) -> Text {
+  claim result.starts_with(home.time(span.start)) and result.contains("–{home.time(span.end)}")
+
   (start_zone, end_zone) = (home.format(" %Z", span.start), home.format(" %Z", span.end))
   own_zone = if start_zone == end_zone { "" } else { start_zone }
   "{home.time(span.start)}{own_zone}–{home.time(span.end)}{end_zone}"

@@ -1,5 +1,6 @@
 // A Session runs the view with no terminal.
 import random
+import ./clock { Span }
 import ./helpers { at, backyard_file, midnight_file, month_of, moved, parked_file }
 
 const up = "\x1b[A"
@@ -122,6 +123,79 @@ test "the arc is labeled and listed with the very seconds at which it appears an
   expect text.contains("appears {appears}") and text.contains("vanishes {vanishes}")
   expect text.contains(": {appears}–{vanishes}")
   expect text.contains("{vanishes}  E   20°  vanishes behind the skyline")
+}
+
+// A pass as it's noted by watching each second. `changes` runs from its rise to its set.
+data Watched { satellite: Size, changes: List<Int> }
+
+// Returns the passes that are up at some second of `hours`, in the order that they rise.
+fn watch(home: Yard, hours: Span) -> List<Watched> {
+  var watched = List<Watched>()
+  for satellite in 0..home.satellites.size {
+    track = home.track(satellite)
+    var changes = List<Int>(), before: Sight? = none
+    for second in hours.start - clock.hour..hours.end + clock.hour {
+      sight = track.sight(second)
+      if sight == before { continue }
+      before = sight
+      changes.push(second)
+      if sight is none {
+        if changes[0] < hours.end and hours.start < second {
+          watched.push(Watched { satellite, changes })
+        }
+
+        changes = []
+      }
+    }
+  }
+
+  watched.sorted_by(pass => pass.changes[0])
+}
+
+// Denver's clocks are seven hours behind UTC in winter.
+fn denver_time(second: Int) -> Text {
+  local = second - 7 * 3600
+  [local / 3600 % 24, local / 60 % 60, local % 60].map(part => part.zero_pad(2)).join(":")
+}
+
+test "each pass of a night is summed up and listed as watching every second finds it, at any zoom" {
+  var state = App(month_of(backyard_file, "2027-01-06"))
+  state.move_nights(each(0, 18, 30))
+  (home, hours) = (state.month.yard, state.night().sun_down else panic("the Sun sets"))
+  watched = watch(home, hours)
+  expect watched.size > 5 and state.night().flyovers.size == watched.size
+  while state.selected != state.night().flyovers[0] { state.move_pass(:earlier) }
+
+  for pass in watched {
+    track = home.track(pass.satellite)
+    var seen = List<Text>(), total = 0
+    for at in 1..pass.changes.size {
+      (from, to) = (pass.changes[at - 1], pass.changes[at])
+      if track.sight(from) == :visible {
+        seen.push("{denver_time(from)}–{denver_time(to)}")
+        total += to - from
+      }
+    }
+
+    times = pass.changes.map(denver_time)
+    overview =
+      "{home.satellites[pass.satellite].name} is up {times[0]}–{times[times.size - 1]} MST,"
+    minutes = if total < 60 { "" } else { "{total / 60}m " }
+    visible = "\nVisible for {minutes}{total % 60}s: {seen.join(", ")}\n"
+    for keys in ["", "+", "++", "+++", "++-", "\r", "++++"] {
+      text = screen(state, keys, (100, 40))
+      expect text.contains(overview)
+        and text.contains(if total > 0 { visible } else { "Not visible" })
+    }
+
+    // The list is between the summary and the last line, which has the keys.
+    lines = screen(state, "\r", (100, 40)).lines()
+    listed = lines[lines.size - 1 - max_change_rows..lines.size - 1].filter_map(
+      line => line.words().first()
+    )
+    expect listed.join(" ") == times.first_items(max_change_rows).join(" ")
+    state.move_pass(:later)
+  }
 }
 
 test "the mark steps from west to east along the arc, and starts again for the next pass" {
