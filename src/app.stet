@@ -3,6 +3,8 @@ import ./arc { Arc }
 import ./clock { Span }
 import ./month { Month, Night }
 import ./passes { Stretch }
+import ./sky { Sight }
+import ./strip { Axis }
 
 pub table Direction | step: Int {
   earlier           | -1
@@ -66,8 +68,20 @@ pub fn App.arc(self) -> Arc? {
   Arc(@month, @night(), try @selected)
 }
 
-// Returns the part of `night` that the strip shows. Zooming in centers it on the selected pass.
-pub fn App.shown_span(self, night: Night) -> Span {
+// Returns the columns of a night's row. Zooming in centers them on the selected pass.
+pub fn App.axis(self, night_index: Size, columns: Size) -> Axis {
+  require night_index < @month.nights.size, columns >= 1
+
+  // Zoomed out, the row has all of its night.
+  claim result.columns == columns
+  claim if @zoom is :whole_night and @month.nights[night_index].sun_down is some(hours) {
+    result.cell(0).start <= hours.start and hours.end <= result.cell(columns - 1).end
+  }
+
+  Axis.covering(@shown_span(@month.nights[night_index]), columns)
+}
+
+fn App.shown_span(self, night: Night) -> Span {
   whole = @month.night_hours().shifted(night.span.start)
   seconds = @zoom.seconds else return whole
   reach = min(seconds, whole.size()) / 2
@@ -75,8 +89,84 @@ pub fn App.shown_span(self, night: Night) -> Span {
   Span { start: center - reach, end: center + reach }.shifted(night.span.start)
 }
 
-pub fn App.shown_stretches(self, night: Night) -> List<Stretch> {
-  night.flyovers.flat_map(index => @shown_parts(index))
+// Returns the color of each column in a night's row.
+pub fn App.colors(self, night_index: Size, axis: Axis) -> List<Sight?> {
+  require night_index < @month.nights.size
+
+  claim result.size == axis.columns
+
+  // Nothing is made up, and no second of the night looks better than its column.
+  claim every column, color in result {
+    if axis.cell(column) returns cell {
+      (if color is some(sight) { @may_show(sight, cell) } else { true }) and every sight: Sight {
+        if @must_show(sight, cell, night_index) { strip.does_justice(color, sight) }
+      }
+    }
+  }
+
+  axis.paint(@shown_stretches(night_index))
+}
+
+// Some satellite looks like `sight` during `cell`.
+pub spec fn App.may_show(self, sight: Sight, cell: Span) -> Bool {
+  any satellite in 0..@month.yard.satellites.size {
+    any second in cell.start..cell.end { @shows(satellite, second, sight) }
+  }
+}
+
+// The same, at a second in the night's hours, and for a satellite whose leaps are safe.
+pub spec fn App.must_show(self, sight: Sight, cell: Span, night_index: Size) -> Bool {
+  hours = @month.nights[night_index].sun_down else return false
+  any satellite in 0..@month.yard.satellites.size {
+    passes.can_leap(@month.yard.track(satellite), @month.searched)
+      and any second in cell.start..cell.end {
+        hours.has(second) and @shows(satellite, second, sight)
+      }
+  }
+}
+
+spec fn App.shows(self, satellite: Size, second: Int, sight: Sight) -> Bool {
+  @lets_through(satellite, sight) and @month.yard.track(satellite).sight(second) == sight
+}
+
+spec fn App.lets_through(self, satellite: Size, sight: Sight) -> Bool {
+  (@only_satellite is none or @only_satellite == satellite)
+    and (sight == :visible or not @is_visible_only)
+}
+
+fn App.shown_stretches(self, night_index: Size) -> List<Stretch> {
+  require night_index < @month.nights.size
+
+  claim every stretch in result { @is_real(stretch) }
+  claim every cell: Span {
+    every sight: Sight {
+      if @must_show(sight, cell, night_index) {
+        any stretch in result { stretch.sight == sight and stretch.span.overlaps(cell) }
+      }
+    }
+  }
+
+  listed = @month.nights[night_index].flyovers
+  var shown = List<Stretch>()
+  for done, index in listed {
+    invariant every stretch in shown { @is_real(stretch) }
+    invariant every earlier in listed[..done] {
+      every stretch in @month.flyovers[earlier].pass.stretches {
+        if @lets_through(@month.flyovers[earlier].satellite, stretch.sight) { shown.has(stretch) }
+      }
+    }
+
+    shown.append(@shown_parts(index))
+  }
+
+  proof month.nights_have_every_sight(@month, night_index)
+  shown
+}
+
+spec fn App.is_real(self, stretch: Stretch) -> Bool {
+  any satellite in 0..@month.yard.satellites.size {
+    @lets_through(satellite, stretch.sight) and stretch.is_true_to(@month.yard.track(satellite))
+  }
 }
 
 fn App.shown_parts(self, index: Size) -> List<Stretch> {

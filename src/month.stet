@@ -123,9 +123,43 @@ pub fn Month.new(take home: Yard, first: FirstNight) -> Month {
   Month { yard: home, nights, flyovers, searched: window }
 }
 
+// However a satellite looks in a night's hours, the night lists a pass of its own that says so.
+pub proof fn nights_have_every_sight(forecast: Month, night_index: Size) {
+  require night_index < forecast.nights.size
+
+  spec night = forecast.nights[night_index]
+  claim every satellite in 0..forecast.yard.satellites.size {
+    every second: Int {
+      if night.sun_down is some(hours)
+          and hours.has(second)
+          and passes.can_leap(forecast.yard.track(satellite), forecast.searched)
+          and forecast.yard.track(satellite).sight(second) is some(sight) {
+        any index in night.flyovers {
+          forecast.flyovers[index].satellite == satellite
+            and any stretch in forecast.flyovers[index].pass.stretches {
+              stretch.sight == sight and stretch.span.has(second)
+            }
+        }
+      }
+    }
+  }
+
+  prove every flyover in forecast.flyovers {
+    passes.cover(flyover.pass.stretches, flyover.pass.span)
+  } by {
+    passes.stretches_fill(flyover.pass, flyover.pass.stretches.size)
+  }
+}
+
 // Returns the month's earliest sunset and latest sunrise, in seconds from the start of a night.
 // That's the whole day if the Sun never sets.
 pub fn Month.night_hours(self) -> Span {
+  claim every night in @nights {
+    if night.sun_down is some(own) {
+      night.span.start + result.start <= own.start and own.end <= night.span.start + result.end
+    }
+  }
+
   hours = @nights.filter_map(night => night.sun_down?.shifted(-night.span.start))
   Span {
     start: hours.map(span => span.start).min() else 0,

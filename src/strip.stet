@@ -54,15 +54,23 @@ fn better(color: Sight?, sight: Sight) -> Sight {
   if color is some(other) and Int(other) > Int(sight) { other } else { sight }
 }
 
-// A cell hides no visible second, is blank only if nothing is up, and makes nothing up.
+// A cell hides no better sight, is blank only if nothing is up, and makes nothing up.
 pub spec fn is_fair(color: Sight?, stretches: [Stretch], cell: Span) -> Bool {
   hides_nothing = every stretch in stretches {
-    if stretch.span.overlaps(cell) {
-      color is not none and (color == :visible or stretch.sight != :visible)
-    }
+    if stretch.span.overlaps(cell) { does_justice(color, stretch.sight) }
   }
 
   hides_nothing
     and (color is none
       or any stretch in stretches { stretch.span.overlaps(cell) and color == stretch.sight })
+}
+
+// Whether `color` is `sight` or a better one.
+pub spec fn does_justice(color: Sight?, sight: Sight) -> Bool {
+  match sight {
+    :visible => color == :visible
+    :twilight => color == :visible or color == :twilight
+    :shadowed => color is not none and color != :blocked
+    :blocked => color is not none
+  }
 }

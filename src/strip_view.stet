@@ -36,9 +36,9 @@ pub fn draw(edit frame: Frame, state: App) {
   top = (state.night_index - rows / 2).clamp(0, nights.size - rows)
   for index in top..top + rows {
     night = nights[index]
-    axis = Axis.covering(state.shown_span(night), columns)
+    axis = state.axis(index, columns)
     row = index - top + ruler_height
-    draw_night(edit frame, row, state, night, axis)
+    draw_night(edit frame, row, state, index, axis)
     if index == state.night_index {
       frame.put(0, row, "▸ {date_label(night)} ", Style { reverse: true })
       draw_ruler(edit frame, state.month.yard, axis)
@@ -49,8 +49,9 @@ pub fn draw(edit frame: Frame, state: App) {
   }
 }
 
-fn draw_night(edit frame: Frame, row: Int, state: App, night: Night, axis: Axis) {
-  for column, sight in axis.paint(state.shown_stretches(night)) {
+fn draw_night(edit frame: Frame, row: Int, state: App, night_index: Size, axis: Axis) {
+  night = state.month.nights[night_index]
+  for column, sight in state.colors(night_index, axis) {
     cell = axis.cell(column)
     background = if night.date == state.night().date and has_selection(state, cell) {
       palette.highlight

@@ -25,7 +25,7 @@ test "at every zoom, a column is drawn as visible exactly if one of its seconds 
     var frame = Frame.new((80, 3))
     draw(edit frame, state)
     bars = frame.text().lines()[ruler_height].pad_end(80).char_list()
-    axis = Axis.covering(state.shown_span(state.night()), 80 - date_width)
+    axis = state.axis(state.night_index, 80 - date_width)
     expect bars.has('▇')
     for column, bar in bars[date_width..] {
       expect (bar == '▇') == is_any_visible(state.month.yard, axis.cell(column))
