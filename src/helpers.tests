@@ -1,11 +1,12 @@
 import random
 import time
+import ./clock { Span }
 import ./earth { Site }
 import ./month { Month }
 import ./orbit { Elements, Orbit }
-import ./sky { Sky, Track }
+import ./sky { Sight, Sky, Track }
 import ./skyline { Corner, Skyline }
-import ./yard
+import ./yard { Yard }
 
 // Returns the second that an RFC 3339 time names.
 pub fn at(text: Str) -> Int {
@@ -109,4 +110,34 @@ pub fn month_of(file: Str, first: Str) -> Month {
 // Returns the example's file, with its yard somewhere else.
 pub fn moved(location: Str, zone_name: Str) -> Text {
   backyard_file.replace("40.015 -105.270", location).replace("America/Denver", zone_name)
+}
+
+// A pass as it's noted by someone who watches every second. `changes` runs from its rise to its
+// set, and `sights` has its look from each of those to the next.
+pub data Watched { satellite: Size, changes: List<Int> = [], sights: List<Sight> = [] }
+
+pub fn Watched.is_up_during(self, hours: Span) -> Bool {
+  @changes[0] < hours.end and hours.start < @changes[@sights.size]
+}
+
+// A slow model of the search, with no leaps. Returns the passes in the order that they rise.
+pub fn watch(home: Yard, window: Span) -> List<Watched> {
+  var watched = List<Watched>()
+  for satellite in 0..home.satellites.size {
+    track = home.track(satellite)
+    var pass = Watched { satellite }, before: Sight? = none
+    for second in window.start..=window.end {
+      sight = if second < window.end { track.sight(second) } else { none }
+      if sight == before { continue }
+      before = sight
+      pass.changes.push(second)
+      if sight is some(look) {
+        pass.sights.push(look)
+      } else {
+        watched.push(replace(edit pass, Watched { satellite }))
+      }
+    }
+  }
+
+  watched.sorted_by(pass => pass.changes[0])
 }

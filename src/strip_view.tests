@@ -1,4 +1,5 @@
-import ./helpers { backyard_file, month_of }
+import ./helpers { Watched, backyard_file, month_of, moved, watch }
+import ./sky { Sight }
 
 // The spec's rule, asked of every second, with no search for passes and no list of them.
 fn is_any_visible(home: Yard, cell: Span) -> Bool {
@@ -33,4 +34,101 @@ test "at every zoom, a column is drawn as visible exactly if one of its seconds 
 
     state.zoom_in()
   }
+}
+
+// From the worst sight to the best.
+const bar_order: List<(Sight, Char)> = [
+  (:blocked, '▁'),
+  (:shadowed, '▃'),
+  (:twilight, '▅'),
+  (:visible, '▇'),
+]
+
+// Returns the best sight that the filters let through in `cell`, and its bar.
+fn best_watched(state: App, passes: [Watched], cell: Span) -> (Sight, Char)? {
+  var sights = Set<Sight>()
+  for pass in passes {
+    if state.only_satellite is some(only) and only != pass.satellite { continue }
+    for at, sight in pass.sights {
+      if pass.changes[at] < cell.end and cell.start < pass.changes[at + 1] { _ = sights.add(sight) }
+    }
+  }
+
+  best = try bar_order.last_where(((sight, _)) => sights.has(sight))
+  if state.is_visible_only and best.0 != :visible { none } else { best }
+}
+
+// `watched` has the passes of each night. A row's night is known by the date that's drawn on it.
+fn check_rows(state: App, watched: [List<Watched>], size: (Int, Int)) {
+  var frame = Frame.new(size)
+  draw(edit frame, state)
+  (nights, lines, runs) = (state.month.nights, frame.text().lines(), frame.runs())
+  ruler = state.axis(state.night_index, size.0 - date_width)
+  top = nights.find_where(night => lines[ruler_height].contains(date_label(night)))
+    else panic("no date")
+  expect top <= state.night_index < top + size.1 - ruler_height
+
+  for row in ruler_height..size.1 {
+    index = top + row - ruler_height
+    letters = lines[row].pad_end(size.0).char_list()
+    inks = runs[row].flat_map(run => List.filled(run.text.char_count(), run.style.color))
+    expect lines[row].contains(date_label(nights[index]))
+    expect (letters[0] == '▸') == (index == state.night_index)
+
+    for column, letter in letters[date_width..] {
+      // Every row lines up with the selected one, a whole number of days away.
+      start = ruler.start + column * ruler.step + (index - state.night_index) * 86_400
+      cell = Span { start, end: start + ruler.step }
+      if best_watched(state, watched[index], cell) is some((sight, bar)) {
+        expect letter == bar and inks[date_width + column] == palette.color(sight)
+      } else {
+        is_night = nights[index].sun_down is some(hours) and hours.overlaps(cell)
+        expect letter == if is_night { ' ' } else { '░' }
+      }
+    }
+  }
+}
+
+test "every row is drawn as watching each second finds it, whatever the zoom, scroll and filters" {
+  set_time_limit(120s)
+  (file, first) = each(
+    (backyard_file, "2027-03-01"),                    // The clocks change.
+    (moved("69.6 19", "Europe/Oslo"), "2027-11-10"),  // The polar night begins.
+    // One is up for days.
+    (moved("-36.8 174.8", "Pacific/Auckland").replace("=765", "=45000"), "2027-09-10"),
+  )
+  var state = App(month_of(file, first))
+  nights = state.month.nights
+  all = watch(state.month.yard, Span {
+    start: nights[0].span.start - 12 * hour,
+    end: nights[30].span.end + 12 * hour,
+  })
+
+  watched = nights.map(
+    night => all.filter(pass => night.sun_down is some(hours) and pass.is_up_during(hours))
+  )
+  expect Sight.all.all(sight => watched.any(night => night.any(pass => pass.sights.has(sight))))
+
+  // All the satellites, and then each alone, with the selection moving from the top to the bottom.
+  for _ in 0..4 {
+    for _ in 0..2 {
+      for _ in app.Zoom.all { state.zoom_out() }
+      for _ in app.Zoom.all {
+        for size in [(80, 33), (157, 9), (16, 4)] { check_rows(state, watched, size) }
+        state.zoom_in()
+      }
+
+      state.close_arc()
+      state.toggle_visible_only()
+    }
+
+    state.cycle_satellites()
+    state.move_nights(10)
+  }
+}
+
+test "no two sights have the same color" {
+  expect Sight.all.all(
+    one => Sight.all.count(other => palette.color(other) == palette.color(one)) == 1
+  )
 }

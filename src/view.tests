@@ -1,7 +1,7 @@
 // A Session runs the view with no terminal.
 import random
-import ./clock { Span }
-import ./helpers { at, backyard_file, midnight_file, month_of, moved, parked_file }
+import ./clock { Span, hour }
+import ./helpers { at, backyard_file, midnight_file, month_of, moved, parked_file, watch }
 
 const up = "\x1b[A"
 const down = "\x1b[B"
@@ -125,33 +125,6 @@ test "the arc is labeled and listed with the very seconds at which it appears an
   expect text.contains("{vanishes}  E   20°  vanishes behind the skyline")
 }
 
-// A pass as it's noted by watching each second. `changes` runs from its rise to its set.
-data Watched { satellite: Size, changes: List<Int> }
-
-// Returns the passes that are up at some second of `hours`, in the order that they rise.
-fn watch(home: Yard, hours: Span) -> List<Watched> {
-  var watched = List<Watched>()
-  for satellite in 0..home.satellites.size {
-    track = home.track(satellite)
-    var changes = List<Int>(), before: Sight? = none
-    for second in hours.start - clock.hour..hours.end + clock.hour {
-      sight = track.sight(second)
-      if sight == before { continue }
-      before = sight
-      changes.push(second)
-      if sight is none {
-        if changes[0] < hours.end and hours.start < second {
-          watched.push(Watched { satellite, changes })
-        }
-
-        changes = []
-      }
-    }
-  }
-
-  watched.sorted_by(pass => pass.changes[0])
-}
-
 // Denver's clocks are seven hours behind UTC in winter.
 fn denver_time(second: Int) -> Text {
   local = second - 7 * 3600
@@ -162,7 +135,8 @@ test "each pass of a night is summed up and listed as watching every second find
   var state = App(month_of(backyard_file, "2027-01-06"))
   state.move_nights(each(0, 18, 30))
   (home, hours) = (state.month.yard, state.night().sun_down else panic("the Sun sets"))
-  watched = watch(home, hours)
+  around = Span { start: hours.start - hour, end: hours.end + hour }
+  watched = watch(home, around).filter(pass => pass.is_up_during(hours))
   expect watched.size > 5 and state.night().flyovers.size == watched.size
   while state.selected != state.night().flyovers[0] { state.move_pass(:earlier) }
 
