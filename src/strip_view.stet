@@ -81,13 +81,17 @@ fn draw_pointer(edit frame: Frame, state: App, axis: Axis) {
 
 fn draw_ruler(edit frame: Frame, home: Yard, axis: Axis) {
   gap = mark_gaps.first_where(seconds => seconds / axis.step >= mark_width) else (6 * hour)
+
+  // A clock change brings two marks an hour closer, where they may not both fit.
+  var first_free = 0
   for column in 0..axis.columns {
     cell = axis.cell(column)
     on_clock = cell.start + home.zone.offset_at(Moment.from_seconds(cell.start)).seconds
     mark = cell.start + (-on_clock).floor_mod(gap)
     label = home.format("▏%H:%M", mark)
-    if cell.has(mark) and column + label.char_count() <= axis.columns {
+    if cell.has(mark) and first_free <= column <= axis.columns - label.char_count() {
       frame.put(date_width + column, 0, label, palette.faint)
+      first_free = column + label.char_count()
     }
   }
 }

@@ -132,3 +132,28 @@ test "no two sights have the same color" {
     one => Sight.all.count(other => palette.color(other) == palette.color(one)) == 1
   )
 }
+
+test "each mark on the ruler is whole and is in the column of its time, even as the clocks change" {
+  var state = App(month_of(backyard_file, each("2027-01-06", "2027-03-13", "2027-11-06")))
+  for _ in app.Zoom.all {
+    for width in 60..200 {
+      var frame = Frame.new((width, 3))
+      draw(edit frame, state)
+      axis = state.axis(0, width - date_width)
+      ruler = frame.text().lines()[0].pad_end(width).char_list()[date_width..]
+      expect ruler.count(letter => letter == '▏') >= 2
+      for column, letter in ruler {
+        if letter != '▏' { continue }
+        cell = axis.cell(column)
+        minutes = cell.start.ceil_div(minute)
+        times = List.filled_by(cell.end.ceil_div(minute) - minutes, at => {
+          state.month.yard.format("%H:%M", (minutes + at) * minute).char_list()
+        })
+
+        expect times.any(time => time == ruler[column + 1..column + 6])
+      }
+    }
+
+    state.zoom_in()
+  }
+}
