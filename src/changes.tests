@@ -33,3 +33,23 @@ test "twilight can end or begin in the middle of a pass" {
   ]
   expect story("2027-03-20T05:43:30Z", 20.0)[2] == "fades into the dawn"
 }
+
+test "every moment names the right cause" {
+  (before, after): (Sight?, Sight?) = (
+    each(none, :blocked, :shadowed, :twilight, :visible),
+    each(none, :blocked, :shadowed, :twilight, :visible),
+  )
+  if before == after { return }
+  words = Change { second: 0, before, after }.description()
+
+  // That's what hid it until it appeared, or else what hides it now.
+  cause = if after == :visible { before } else { after }
+  expect match cause {
+    none => words.contains("horizon") or words == "sets"
+    some(:blocked) => words.ends_with("behind the skyline")
+    some(:shadowed) => words.ends_with("the Earth's shadow")
+    some(_) => ["sky darkens", "dawn", "too bright a sky"].any(end => words.ends_with(end))
+  }
+
+  expect words.starts_with("rises") == (before is none and after != :visible)
+}

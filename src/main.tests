@@ -26,6 +26,14 @@ test "q quits, and the terminal is put back" {
   expect Stdout.out.contains("Sat 20 Mar")
 }
 
+// A test's clock starts in the morning of 1 March 2027.
+test "with no date, the month starts tonight" {
+  run_as_written()
+  Env.arguments = ["yard.txt"]
+  Stdin.after(2s, "q")
+  expect main() == 0 and Stdout.out.contains("▸ Mon  1 Mar")
+}
+
 test "Ctrl-C isn't a success" {
   run_as_written()
   Stdin.after(1s, "\x03")
@@ -48,6 +56,11 @@ test "a mistake in the file is reported, and nothing is drawn" {
   Fs.files["yard.txt"] = copy "zone UTC\nlocation 95 0".bytes
   expect main() == 1 and Stdout.out.is_empty()
   expect Log.lines == ["passes: line 2: latitude must be from -90 to 90, not 95"]
+}
+
+test "a line that's missing is reported with no number" {
+  Fs.files["yard.txt"] = copy "zone UTC".bytes
+  expect main() == 1 and Log.lines == ["passes: there's no location line"]
 }
 
 test "a missing file is reported" {

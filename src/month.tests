@@ -83,3 +83,9 @@ test "tonight is last evening's night until sunrise" {
   expect "{tonight(home, at("2027-01-06T{each("00", "07")}:00:00-07:00"))}" == "2027-01-05"
   expect "{tonight(home, at("2027-01-06T{each("08", "23")}:00:00-07:00"))}" == "2027-01-06"
 }
+
+test "under the midnight sun, tonight changes at noon" {
+  home = yard.parse(moved("78.2 15.6", "Europe/Oslo"))
+  expect "{tonight(home, at("2027-06-10T12:00:00+02:00"))}" == "2027-06-09"
+  expect "{tonight(home, at("2027-06-10T13:30:00+02:00"))}" == "2027-06-10"
+}

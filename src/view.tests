@@ -8,6 +8,8 @@ const down = "\x1b[B"
 const right = "\x1b[C"
 const left = "\x1b[D"
 const end = "\x1b[F"
+const home_key = "\x1b[H"
+const page_up = "\x1b[5~"
 const page_down = "\x1b[6~"
 
 fn backyard() -> App { App(month_of(backyard_file, "2027-01-06")) }
@@ -25,6 +27,8 @@ test "the strip scrolls through 31 nights, and stops at the ends" {
   expect screen(state, up).contains("▸ Wed  6 Jan") and not screen(state, "").contains("Feb")
   expect screen(state, page_down + down).contains("▸ Thu 14 Jan")
   expect screen(state, end + down).contains("▸ Fri  5 Feb")
+  expect screen(state, end + page_up + up).contains("▸ Thu 28 Jan")
+  expect screen(state, end + home_key).contains("▸ Wed  6 Jan")
 }
 
 test "the ruler repeats an hour on the night when the clocks go back" {
