@@ -127,6 +127,20 @@ test "every row is drawn as watching each second finds it, whatever the zoom, sc
   }
 }
 
+test "a row's background darkens through twilight to the night, and lightens again" {
+  state = App(month_of(backyard_file, "2027-01-06"))
+  var frame = Frame.new((160, 33))
+  draw(edit frame, state)
+
+  // The last night is the shortest, so its row has daytime at both ends.
+  cells = frame.runs()[ruler_height + 30]
+    .flat_map(run => List.filled(run.text.char_count(), run.style.background))
+  var shades =
+    cells[date_width..].filter_map(color => if color is :rgb(_, _, blue) { blue } else { none })
+  shades.dedup()
+  expect shades == [128, 98, 56, 24, 56, 98, 128]
+}
+
 test "no two sights have the same color" {
   expect Sight.all.all(
     one => Sight.all.count(other => palette.color(other) == palette.color(one)) == 1

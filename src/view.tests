@@ -1,6 +1,7 @@
 // A Session runs the view with no terminal.
 import random
 import ./clock { Span, hour }
+import ./compass
 import ./helpers { at, backyard_file, midnight_file, month_of, moved, parked_file, watch }
 
 const up = "\x1b[A"
@@ -158,11 +159,16 @@ test "each pass of a night is summed up and listed as watching every second find
     times = pass.changes.map(denver_time)
     overview =
       "{home.satellites[pass.satellite].name} is up {times[0]}–{times[times.size - 1]} MST,"
+    seconds =
+      List.filled_by(pass.changes[times.size - 1] - pass.changes[0], at => pass.changes[0] + at)
+    top = seconds.map(second => track.point(second)).max_by(point => point.elevation)
+      else panic("it's up")
+    peak = " and reaches {top.elevation.to_fixed(0)}° in the {compass.name(top.azimuth)}\n"
     minutes = if total < 60 { "" } else { "{total / 60}m " }
     visible = "\nVisible for {minutes}{total % 60}s: {seen.join(", ")}\n"
     for keys in ["", "+", "++", "+++", "++-", "\r", "++++"] {
       text = screen(state, keys, (100, 40))
-      expect text.contains(overview)
+      expect text.contains(overview + peak)
         and text.contains(if total > 0 { visible } else { "Not visible" })
     }
 

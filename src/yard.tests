@@ -47,6 +47,25 @@ test "a mistake is reported with its line" {
   expect complaint("tree N 5") == "1: expected location, zone, dark, skyline or satellite, not tree"
 }
 
+test "each number is accepted up to the ends of its range, and refused past them" {
+  (line, low, high) = each(
+    ("location ? 0", -90, 90),
+    ("location 0 ?", -180, 180),
+    ("dark ?", 0, 90),
+    ("skyline ? 0", 0, 360),
+    ("skyline 0 ?", 0, 90),
+    (station.replace("=420", "=?"), 100, 1_500_000),
+    (station.replace("=51.6", "=?"), 0, 180),
+    (station.replace("=-3", "=?"), -360, 360),
+    (station.replace("phase=4", "phase=?"), -360, 360),
+  )
+
+  // A good line leaves only the missing ones to complain of.
+  expect complaint(line.replace("?", "{each(low, high)}")).starts_with("0: ")
+  wrong = each("{F64(low) - 0.01}", "{F64(high) + 0.01}", "inf", "nan", "5°")
+  expect complaint(line.replace("?", wrong)).ends_with("from {low} to {high}, not {wrong}")
+}
+
 test "an orbit has to be whole" {
   expect complaint("satellite altitude=420") == "1: expected the satellite's name"
   expect complaint("satellite A altitude=420") == "1: the satellite has no inclination"
