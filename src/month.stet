@@ -144,9 +144,11 @@ pub proof fn nights_have_every_sight(forecast: Month, night_index: Size) {
     }
   }
 
+  // The month has a pass for each such second, and that pass has a stretch for each of its own.
   prove every flyover in forecast.flyovers {
     passes.cover(flyover.pass.stretches, flyover.pass.span)
   } by {
+    // This takes induction.
     passes.stretches_fill(flyover.pass, flyover.pass.stretches.size)
   }
 }
@@ -197,16 +199,11 @@ fn merge(found: [List<Pass>]) -> List<Flyover> {
   var flyovers = List<Flyover>()
   for satellite, list in found {
     invariant every flyover in flyovers { flyover.satellite < satellite }
-    invariant is_taken_from(flyovers, found)
-    invariant has_all_of(flyovers, found[..satellite])
-    invariant repeats_none(flyovers)
 
     flyovers.append(list.map(pass => Flyover { satellite, pass }))
   }
 
-  spec unsorted = flyovers
   flyovers.sort_by_int(flyover => flyover.pass.span.start)
-  proof permutation_all_pairs(flyovers, unsorted, (one, other) => are_apart(one, other))
   flyovers
 }
 

@@ -133,6 +133,8 @@ pub fn find(track: Track, window: Span) -> List<Pass> {
   while now < window.end {
     invariant every pass in found { pass.span.end <= now }
     invariant window.start <= now
+
+    // A leap never lands past a rise.
     invariant if can_leap(track, window) and window.start < now < window.end {
       track.sight(now - 1) is none or track.sight(now) is none
     }
