@@ -33,12 +33,28 @@ Times are exact for these circular orbits, which drift with the Earth's bulge. D
 
 ## What's proved
 
-- A second is judged visible exactly when the satellite is sunlit, above the skyline and in a dark sky, and any other color gives a true reason. The astronomy behind those three is only tested.
-- The search records every second of each pass as it was judged. It never splits a pass, at midnight or elsewhere, or finds one twice.
-- The search misses no second, provided that its leaps over the time below the horizon are safe. That's only tested.
-- The moments worked out for a pass are exactly the seconds at which its look changes.
-- Given a night's hours, each pass that's up in them is listed once. Finding those hours, and merging the satellites' passes, are only tested.
-- At any zoom, a column is colored visible exactly if one of the passes that it's given is visible during it. Choosing those passes and drawing them are only tested.
-- No zoom, scroll or filter changes the month's passes.
+- **Sights.** A second is judged visible exactly when the satellite is sunlit, above the skyline and in a dark sky. Any other color gives a true reason: the skyline first, then the shadow, and then twilight.
+- **The month.** Each pass is given to the satellite that flies it, with every second as it was judged. None is split, at midnight or elsewhere, or found twice. None is missed or starts late.†
+- **Nights.** The 31 nights follow each other with no gap. Each lists the passes that are up in its hours, once each and in the order that they rise.
+- **The strip.** At any zoom and with either filter, a column's color is how one of the shown satellites looks at one of its seconds. No second of the night's hours that the filters let through looks better than its column, so a visible one is never hidden.† Zoomed out, a row spans all of its night's hours.
+- **A pass's times.** The summary and the arc are given the selected pass's own satellite, rise, set and highest second. Its moments are exactly the seconds at which its look changes, and its visible times exactly those at which it can be seen. A pass of more than a day is cut to the selected night.
+- **The summary** names that satellite with those times, and says "Visible" exactly if the pass can be seen.
+- **Zooming** changes none of that, and no zoom, scroll or filter changes the month's passes.
 
-Reading the file, the arc's picture, the wording, the local times and the keys are only tested. The tests compare the Sun and the orbits with published values, and the search and the drawn strip with a look at every second.
+† Provided that the search's leaps over the time below the horizon are safe, which is only tested.
+
+The proofs are about calls that return. They don't rule out a panic: indexes and overflow are checked at run time.
+
+## What's only tested
+
+| Where the proofs stop | How it's tested |
+|-|-|
+| The astronomy: where the Sun, the shadow and a satellite are, and the skyline's height | Against published values, and against a second set of formulas for 400 yards and orbits, from about 1990 to 2047 |
+| The search's leaps | From every second of a day, for yards, orbits and dates from all over the ranges that a file may give |
+| A night's hours and its date | The hours against every second of the Sun, from the equator to the pole, and the date by examples |
+| Putting the columns on the screen | Every row and color against a look at each second, at each zoom and with each filter, in three yards |
+| Turning seconds into local times, the total that's visible, and putting the words on the screen | Each pass of three nights against a look at each second, at each zoom, and a pass during a clock change |
+| The arc's picture | The path of 100 passes against each second, and the labels by examples |
+| Reading the file | Examples, the ends of each range, and generated lines |
+| The keys, the ruler and the rest of the wording | Examples, and random keys at random sizes |
+| A large file | test/large.stet runs the built program on 200 satellites and 3,600 skyline points. Memory isn't tested |
