@@ -38,8 +38,8 @@ Times are exact for these circular orbits, which drift with the Earth's bulge. D
 - **Nights.** The 31 nights follow each other with no gap. Each lists the passes that are up in its hours, once each and in the order that they rise.
 - **The strip.** At any zoom and with either filter, a column's color is how one of the shown satellites looks at one of its seconds. No second of the night's hours that the filters let through looks better than its column, so a visible one is never hidden.† Zoomed out, a row spans all of its night's hours.
 - **A pass's times.** The summary and the arc are given the selected pass's own satellite, rise, set and highest second. Its moments are exactly the seconds at which its look changes, and its visible times exactly those at which it can be seen. A pass of more than a day is cut to the selected night.
-- **The summary** names that satellite with those times, and says "Visible" exactly if the pass can be seen.
-- **Zooming** changes none of that, and no zoom, scroll or filter changes the month's passes.
+- **The summary** names that satellite, gives the rise and set of a pass of up to a day, and says "Visible" exactly if the pass can be seen.
+- **Zooming** leaves the selected pass and its times as they were, and no zoom, scroll or filter changes the month's passes.
 
 † Provided that the search's leaps over the time below the horizon are safe, which is only tested.
 
@@ -53,7 +53,7 @@ The proofs are about calls that return. They don't rule out a panic: indexes and
 | The search's leaps | From every second of a day, for yards, orbits and dates from all over the ranges that a file may give |
 | A night's hours and its date | The hours against every second of the Sun, from the equator to the pole, and the date by examples |
 | Putting the columns on the screen | Every row and color against a look at each second, at each zoom and with each filter, in three yards |
-| Turning seconds into local times, the total that's visible, and putting the words on the screen | Each pass of three nights against a look at each second, at each zoom, and a pass during a clock change |
+| Writing out the local times, the visible times and their total, and the highest point, and putting them on the screen | Each pass of three nights against a look at each second, at each zoom, and a pass during a clock change |
 | The arc's picture | The path of 100 passes against each second, and the labels by examples |
 | Reading the file | Examples, the ends of each range, and generated lines |
 | The keys, the ruler and the rest of the wording | Examples, and random keys at random sizes |
