@@ -34,6 +34,17 @@ test "with no date, the month starts tonight" {
   expect main() == 0 and Stdout.out.contains("▸ Mon  1 Mar")
 }
 
+// Keys that are typed while a frame is being drawn arrive together.
+test "Esc and the keys right after it all count" {
+  run_as_written()
+  (keys, night) = each(("\x1b", "Sat 20"), ("\x1b\x1b[B", "Sun 21"))
+  Stdin.after(2s, "\r")
+  Stdin.after(3s, keys)
+  Stdin.after(3010ms, "q")
+  Stdin.after(9s, "\x03")  // This ends the test if the q is lost.
+  expect main() == 0 and Stdout.out.contains("▸ {night} Mar")
+}
+
 test "Ctrl-C isn't a success" {
   run_as_written()
   Stdin.after(1s, "\x03")
