@@ -108,6 +108,17 @@ test "a second corner on a line isn't taken for a name" {
   expect complaint("{place}{station}\nskyline N 5 {each("oak 2", "E wing")}") == "accepted"
 }
 
+// Each of these is a garage from south to west, whose walls would be built back to front.
+test "a wall is refused if the order of the lines doesn't say which side is which" {
+  (corners, line, direction) = each(
+    ("W 5,W 30,S 30,S 5,N 5", 5, 270),  // Counterclockwise.
+    ("S 30,W 30,W 5,N 5,S 5", 8, 180),  // Clockwise, from the top of one wall around to its foot.
+  )
+  lines = corners.split(',').map(corner => "\nskyline {corner}")
+  expect complaint(place + station + lines.join(""))
+    .starts_with("{line}: the wall at {direction} could face either way")
+}
+
 type Quarter = Int where 0 <= it <= 4
 type Quarters = List<Quarter> where it.size <= 8
 
