@@ -1,3 +1,4 @@
+import random
 import ./helpers { at, is_near }
 
 const place = "location 40 -105.5\nzone America/Denver\n"
@@ -117,6 +118,48 @@ test "a wall is refused if the order of the lines doesn't say which side is whic
   lines = corners.split(',').map(corner => "\nskyline {corner}")
   expect complaint(place + station + lines.join(""))
     .starts_with("{line}: the wall at {direction} could face either way")
+}
+
+// Returns a skyline in clockwise order. With under three directions, it could be read either way.
+fn random_outline(edit rng: random.Rng) -> List<Corner> {
+  var corners = List<Corner>()
+  for degrees in 0..360 by [45, 90, 120][rng.below(3)] {
+    for _ in 0..=rng.below(2) {
+      corners.push(Corner { azimuth: F64(degrees), height: F64(10 * rng.below(4)) })
+    }
+  }
+
+  corners
+}
+
+test "a skyline is read as it stands or is refused, from any start and going either way" {
+  var rng = random.new(1)
+  for _ in 0..500 {
+    outline = random_outline(edit rng)
+    (start, is_clockwise) = (rng.below(outline.size), rng.below(2) == 0)
+    var written = outline[start..] + outline[..start]
+    if not is_clockwise { written.reverse() }
+    lines = written.map(corner => "\nskyline {corner.azimuth} {corner.height}")
+
+    // Only a wall needs the lines to be in an order.
+    walls = outline
+      .chunks_by(corner => corner.azimuth)
+      .filter(pair => pair.size == 2 and pair[0].height != pair[1].height)
+    is_clear = if is_clockwise {
+      not walls.any(wall => wall[1] == written[0])
+    } else {
+      walls.is_empty()
+    }
+
+    read = parse(place + station + lines.join("")) catch _ {
+      expect not is_clear
+      continue
+    }
+
+    for degrees in 1..360 by 5 {
+      expect read.sky.skyline.height_at(F64(degrees)) == Skyline(outline).height_at(F64(degrees))
+    }
+  }
 }
 
 type Quarter = Int where 0 <= it <= 4
