@@ -27,7 +27,7 @@ A full-screen terminal program that shows a month of satellite passes over one y
     skyline 232 24 garage       # two heights in one direction make a wall
     satellite ISS altitude=420 inclination=51.6 node=330 phase=40 epoch=2027-01-01T00:00:00Z
 
-Straight lines join the skyline's points, clockwise all the way around. An orbit's `altitude` is in kilometers and its angles are in degrees. At the time `epoch`, `node` is the right ascension of its ascending node, and `phase` is how far the satellite is past that node.
+Straight lines join the skyline's points, clockwise all the way around. Give a wall's two heights on neighboring lines, in the order that you meet them as you turn clockwise. An orbit's `altitude` is in kilometers and its angles are in degrees. At the time `epoch`, `node` is the right ascension of its ascending node, and `phase` is how far the satellite is past that node.
 
 Times are exact for these circular orbits, which drift with the Earth's bulge. Drag and refraction are left out, so a real satellite will stray from them over a month.
 
@@ -55,6 +55,6 @@ The proofs are about calls that return. They don't rule out a panic: indexes and
 | Putting the columns on the screen | Every row and color against a look at each second, at each zoom and with each filter, in three yards |
 | Writing out the local times, the visible times and their total, and the highest point, and putting them on the screen | Each pass of three nights against a look at each second, at each zoom, and a pass during a clock change |
 | The arc's picture | The path of 100 passes against each second, and the labels by examples |
-| Reading the file | Examples, the ends of each range, and generated lines |
+| Reading the file | Examples, the ends of each range, generated lines, and skylines written in different orders |
 | The keys, the ruler and the rest of the wording | Examples, and random keys at random sizes |
 | A large file | test/large.stet runs the built program on 200 satellites and 3,600 skyline points. Memory isn't tested |

@@ -12,6 +12,26 @@ pub fn Skyline.new(corners: [Corner]) -> Skyline {
   Skyline { corners: corners.sorted_by(corner => corner.azimuth) }
 }
 
+// A wall's first corner is the one that's reached first going clockwise. That can't be trusted if
+// its corners are apart, or the list runs the other way. Returns the second corner of such a wall.
+pub fn find_unclear_wall(corners: [Corner]) -> Size? {
+  is_backward = runs_counterclockwise(corners)
+  var firsts = Map<u64, Size>()  // By the bits of their azimuth, with -0 as 0.
+  for at, corner in corners {
+    first = firsts.get_or_insert(corner.azimuth.abs().bits(), at)
+    if corners[first].height != corner.height and (is_backward or at != first + 1) { return at }
+  }
+
+  none
+}
+
+// Going once around that way, the direction falls at every step but the one across north.
+fn runs_counterclockwise(corners: [Corner]) -> Bool {
+  directions = corners.map(corner => compass.normalize(corner.azimuth))
+  steps = List.filled_by(corners.size, at => directions[(at + 1) % corners.size] - directions[at])
+  steps.count(step => step > 0.0) == 1 and steps.count(step => step < 0.0) > 1
+}
+
 pub fn Skyline.height_at(self, direction: F64) -> F64 {
   if @corners.is_empty() { return 0.0 }
   azimuth = compass.normalize(direction)

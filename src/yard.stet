@@ -59,11 +59,20 @@ type Draft {
 }
 
 pub fn parse(text: Str) -> Yard {
-  var draft = Draft {}
+  var draft = Draft {}, corner_lines = List<Int>()
   for index, line in text.trim_prefix("\u{feff}").lines() {
     (content, _comment) = line.cut('#')
     draft.read(content.words().list()) catch e {
       fail Mistake { line: index + 1, message: e.message }
+    }
+
+    corner_lines.grow_to(draft.corners.size, index + 1)
+  }
+
+  if skyline.find_unclear_wall(draft.corners) is some(at) {
+    fail Mistake {
+      line: corner_lines[at],
+      message: "the wall at {draft.corners[at].azimuth} could face either way, so list the skyline clockwise, with a wall's two lines together",
     }
   }
 

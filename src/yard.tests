@@ -120,6 +120,12 @@ test "a wall is refused if the order of the lines doesn't say which side is whic
     .starts_with("{line}: the wall at {direction} could face either way")
 }
 
+test "whole things may be listed in any order, and 360 ends a list that 0 begins" {
+  corners = each("S 5,S 30,W 30,W 5,E 5,E 20,SE 20,SE 5,N 9", "0 30,E 30,E 5,W 5,360 5")
+  lines = corners.split(',').map(corner => "\nskyline {corner}")
+  expect complaint(place + station + lines.join("")) == "accepted"
+}
+
 // Returns a skyline in clockwise order. With under three directions, it could be read either way.
 fn random_outline(edit rng: random.Rng) -> List<Corner> {
   var corners = List<Corner>()
