@@ -109,6 +109,14 @@ test "a second corner on a line isn't taken for a name" {
   expect complaint("{place}{station}\nskyline N 5 {each("oak 2", "E wing")}") == "accepted"
 }
 
+test "a height in meters or feet isn't taken for degrees" {
+  unit = each("m", "M", "meters", "metres", "ft", "ft.", "feet", "Feet,", "yards")
+  expect complaint("skyline S 8 {unit}{each("", " garage")}")
+    == "1: expected a height in degrees above the horizon, not 8 {unit}"
+  expect complaint("{place}{station}\nskyline S 8 {each("mast", "yard light", "foot of the hill")}")
+    == "accepted"
+}
+
 // Each of these is a garage from south to west, whose walls would be built back to front.
 test "a wall is refused if the order of the lines doesn't say which side is which" {
   (corners, line, direction) = each(
