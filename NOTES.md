@@ -28,6 +28,6 @@
 - The yard is at sea level. With no skyline lines, its horizon is open.
 - A direction can have two heights, and a third is a mistake. 0 and 360 are one direction, and if both are given, 360 is the wall's west side.
 - Skyline lines can come in any order. But a wall is a mistake if another skyline line is between its two, or if the whole list runs counterclockwise.
-- A skyline name can't start with a number, or have a direction followed by one, since that looks like a second corner.
+- A skyline name can't start with a number, or have a direction followed by one, since that looks like a second corner. Nor can it start with a unit of length, such as m or ft.
 - An orbit's altitude has to be from 100 to 1,500,000 km.
 - A mistake in the file exits with 1, and one on the command line with 2.

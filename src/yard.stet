@@ -48,6 +48,10 @@ table Quantity | low: F64 | high: F64 {
 
 const orbit_keys = ["altitude", "inclination", "node", "phase", "epoch"]
 
+// After a skyline's height, these would pass for the start of its name.
+const length_units = ["m", "meter", "meters", "metre", "metres", "ft", "feet", "yd", "yards"]
+const punctuation = ascii_set(".,()")
+
 // What the lines so far have said.
 type Draft {
   location: (F64, F64)? = none,
@@ -134,6 +138,10 @@ fn Draft.add_corner(edit self, take corner: Corner) {
 
 fn read_corner(words: [Str]) -> Corner {
   [direction, height, ..] = words else fail expected("skyline DIRECTION HEIGHT")
+
+  if words.get(2) is some(unit) and length_units.has(unit.trim_chars(punctuation).lower_ascii()) {
+    fail expected("a height in degrees above the horizon, not {height} {unit}")
+  }
 
   if hides_corner(words[2..]) {
     fail expected("one direction and one height on each skyline line")
