@@ -104,6 +104,22 @@ test "a pass during which the clocks go back has each time in its own zone" {
   expect screen(state, right.repeat(4)).contains("Owl is up 01:53:51 BST–01:06:11 GMT,")
 }
 
+// A satellite as far away as the Moon, over London.
+const far_file = """
+  location 51.5 0
+  zone UTC
+  satellite Far altitude=384000 inclination=55 node=100 phase=40 epoch=2027-01-01T00:00:00Z
+  """
+
+test "a pass that's up at noon has its days named, so that last night's times aren't tonight's" {
+  state = App(month_of(far_file, "2027-01-09"))
+  text = screen(state, "\r", (120, 40))
+  expect text.contains("Night of Sat  9 Jan")
+    and text.contains("is up Sat 01:01:37–Sat 18:14:05 UTC")
+  expect text.contains(": Sat 01:01:37–Sat 07:23:57, Sat 16:50:26–Sat 18:14:05")
+  expect text.contains("fades Sat 07:23:57") and text.contains("\n  Sat 07:23:57  ")
+}
+
 test "Enter or a last zoom opens the arc, and going back leaves the strip as it was" {
   state = midnight()
   opened = screen(state, "\r")
