@@ -1,6 +1,7 @@
 // A Session runs the view with no terminal.
 import random
-import ./clock { Span, hour }
+import time
+import ./clock { Span, day, hour }
 import ./compass
 import ./helpers { at, backyard_file, midnight_file, month_of, moved, parked_file, watch }
 
@@ -118,6 +119,47 @@ test "a pass that's up at noon has its days named, so that last night's times ar
     and text.contains("is up Sat 01:01:37–Sat 18:14:05 UTC")
   expect text.contains(": Sat 01:01:37–Sat 07:23:57, Sat 16:50:26–Sat 18:14:05")
   expect text.contains("fades Sat 07:23:57") and text.contains("\n  Sat 07:23:57  ")
+}
+
+// Returns the seconds that the times in `text` stand for, to a reader whose clocks show UTC. One
+// with no day in front of it is taken to be in `night`.
+fn read_times(text: Str, night: Span) -> List<Int> {
+  words = text.split_in(ascii_set(" ,\n")).flat_map(word => word.split_text("–").list())
+  var seconds = List<Int>()
+  for index, word in words {
+    in_day = (time.parse("1970-01-01T{word}Z") else continue).seconds()
+    weekday = ["Thu", "Fri", "Sat", "Sun", "Mon", "Tue", "Wed"].find(words[index - 1])
+    seconds.push(
+      if weekday is some(days) {
+        earliest = night.start - 3 * day
+        earliest + (days * day + in_day - earliest).floor_mod(7 * day)
+      } else {
+        night.start + (in_day - night.start).floor_mod(day)
+      }
+    )
+  }
+
+  seconds
+}
+
+test "every time on the screen is read as the second that it stands for, however long the pass" {
+  set_time_limit(120s)
+  (place, altitude) = each(("51.5", "384000"), ("69.6", "20200"), ("-40", "90000"), ("80", "5000"))
+  var state =
+    App(month_of(far_file.replace("51.5", place).replace("384000", altitude), "2027-01-06"))
+  var count_at_noon = 0
+  for _ in 0..30 {
+    (pass, night) = (state.arc() else panic("it has passes"), state.night().span)
+    moments = pass.changes.map(change => change.second)
+    read = read_times(screen(state, "\r", (200, 40)), night)
+    expect read.all(second => moments.has(second) or second == night.start)
+    expect moments.first_items(max_change_rows).all(second => read.has(second))
+
+    if pass.is_whole and pass.span.has(night.start) { count_at_noon += 1 }
+    state.move_pass(:later)
+  }
+
+  expect count_at_noon > 0
 }
 
 test "Enter or a last zoom opens the arc, and going back leaves the strip as it was" {
