@@ -18,6 +18,7 @@
 - A night has its evening's date, and lists the passes that are up between sunset and sunrise. Daytime is hatched, and passes that are wholly within it are left out.
 - Until sunrise, "tonight" is the night that began last evening.
 - Nights divide at the yard's mean solar noon. A pass that's up in two nights, as in a polar winter, is listed under both.
+- If a pass of up to a day is up at that noon, each of its times names its weekday.
 - A pass of more than a day is described a night at a time, from noon to noon.
 - The rows line up by the Sun, and the ruler gives the selected night's clock times. So it's an hour off for rows on the other side of a clock change.
 - If several things hide a satellite, the skyline counts first, then the shadow, and then twilight.

@@ -11,6 +11,8 @@ pub type Arc {
   pub readonly track: Track,
   pub readonly span: Span,
   pub readonly is_whole: Bool,
+  // It has a time that's before or after the night it's shown for.
+  pub readonly leaves_night: Bool,
   pub readonly stretches: List<Stretch>,
   pub readonly changes: List<Change>,
   pub readonly peak: Int,  // The second at which it's highest.
@@ -37,13 +39,14 @@ pub fn Arc.new(forecast: Month, night: Night, index: Size) -> Arc {
     track,
     span,
     is_whole,
+    leaves_night: is_whole and not (night.span.has(span.start) and night.span.has(span.end)),
     stretches: pass.stretches_in(span),
     changes: changes.during(pass).filter(change => is_whole or night.span.has(change.second)),
     peak: find_peak(track, span),
   }
 }
 
-// The arc has this pass's satellite and times. Only a pass of more than a day depends on the night.
+// The arc has this pass's satellite and times. The night only cuts a pass of more than a day.
 pub spec fn Arc.shows(self, flyover: Flyover, home: Yard, night: Night) -> Bool {
   whole = flyover.pass.span
   has_times = if @is_whole {
@@ -67,7 +70,13 @@ pub spec fn Arc.shows(self, flyover: Flyover, home: Yard, night: Night) -> Bool 
     and @is_whole == (whole.end - whole.start <= 86_400)
     and has_times
     and has_ends
+    and (@leaves_night or every change in @changes { night.span.has(change.second) })
     and every change in @changes { change.is_true_to(flyover.pass, @track) }
+}
+
+// A time with no day would be taken for one of the night that's selected.
+pub fn Arc.time(self, home: Yard, second: Int) -> Text {
+  home.format(if @leaves_night { "%a %H:%M:%S" } else { "%H:%M:%S" }, second)
 }
 
 pub fn Arc.visible_spans(self) -> List<Span> {

@@ -9,13 +9,13 @@ import ./yard { Yard }
 pub fn overview(pass: Arc, home: Yard) -> Text {
   claim result.starts_with(
     if pass.is_whole {
-      "{pass.name} is up {zoned_times(pass.span, home)},"
+      "{pass.name} is up {zoned_times(pass, home)},"
     } else {
       "{pass.name} is up for more than a day,"
     }
   )
 
-  hours = if pass.is_whole { zoned_times(pass.span, home) } else { "for more than a day" }
+  hours = if pass.is_whole { zoned_times(pass, home) } else { "for more than a day" }
   top = pass.track.point(pass.peak)
   "{pass.name} is up {hours}, and reaches {top.elevation.to_fixed(0)}° in the {compass.name(top.azimuth)}"
 }
@@ -24,7 +24,8 @@ pub fn overview(pass: Arc, home: Yard) -> Text {
 pub fn visibility(pass: Arc, home: Yard) -> Text {
   claim result.starts_with("Visible")
     == any second in pass.span.start..pass.span.end { pass.track.can_be_seen(second) }
-  claim result.starts_with("Not visible") or result.ends_with(listed(pass.visible_spans(), home))
+  claim result.starts_with("Not visible")
+    or result.ends_with(listed(pass.visible_spans(), pass, home))
 
   seen = pass.visible_spans()
   if seen.is_empty() {
@@ -33,32 +34,35 @@ pub fn visibility(pass: Arc, home: Yard) -> Text {
   }
 
   total = duration(seen.sum(span => span.size()))
-  "Visible for {total}: {listed(seen, home)}"
+  "Visible for {total}: {listed(seen, pass, home)}"
 }
 
 // Says when and where a change happens, in columns that line up.
 pub fn change_line(change: Change, pass: Arc, home: Yard) -> Text {
-  claim result.starts_with(home.time(change.second)) and result.ends_with(change.description())
+  claim result.starts_with(pass.time(home, change.second))
+    and result.ends_with(change.description())
 
   point = pass.track.point(change.second)
   direction = compass.name(point.azimuth).pad_end(3)
 
   // A satellite that has just set is a hair below the horizon, which mustn't print as -0°.
   height = max(point.elevation, 0.0).to_fixed(0).pad_start(2)
-  "{home.time(change.second)}  {direction} {height}°  {change.description()}"
+  "{pass.time(home, change.second)}  {direction} {height}°  {change.description()}"
 }
 
-fn listed(spans: [Span], home: Yard) -> Text {
-  spans.map(span => "{home.time(span.start)}–{home.time(span.end)}").join(", ")
+fn listed(spans: [Span], pass: Arc, home: Yard) -> Text {
+  spans.map(span => "{pass.time(home, span.start)}–{pass.time(home, span.end)}").join(", ")
 }
 
-// If the clocks change during the span, its start needs its own zone.
-fn zoned_times(span: Span, home: Yard) -> Text {
-  claim result.starts_with(home.time(span.start)) and result.contains("–{home.time(span.end)}")
+// If the clocks change during the pass, its start needs its own zone.
+fn zoned_times(pass: Arc, home: Yard) -> Text {
+  claim result.starts_with(pass.time(home, pass.span.start))
+  claim result.contains("–{pass.time(home, pass.span.end)}")
 
+  span = pass.span
   (start_zone, end_zone) = (home.format(" %Z", span.start), home.format(" %Z", span.end))
   own_zone = if start_zone == end_zone { "" } else { start_zone }
-  "{home.time(span.start)}{own_zone}–{home.time(span.end)}{end_zone}"
+  "{pass.time(home, span.start)}{own_zone}–{pass.time(home, span.end)}{end_zone}"
 }
 
 fn duration(seconds: Int) -> Text {

@@ -144,7 +144,7 @@ fn read_times(text: Str, night: Span) -> List<Int> {
 
 test "every time on the screen is read as the second that it stands for, however long the pass" {
   set_time_limit(120s)
-  (place, altitude) = each(("51.5", "384000"), ("69.6", "20200"), ("-40", "90000"), ("80", "5000"))
+  (place, altitude) = each(("51.5", "384000"), ("69.6", "20200"), ("-40", "90000"), ("80", "9000"))
   var state =
     App(month_of(far_file.replace("51.5", place).replace("384000", altitude), "2027-01-06"))
   var count_at_noon = 0
@@ -181,7 +181,7 @@ test "the arc is labeled and listed with the very seconds at which it appears an
   var gone = first
   while track.sight(gone) == :visible { gone += 1 }
 
-  (appears, vanishes) = (home.time(first), home.time(gone))
+  (appears, vanishes) = (home.format("%H:%M:%S", first), home.format("%H:%M:%S", gone))
   text = screen(state, each("\r", "++\r"), each((80, 24), (200, 60)))
   expect text.contains("appears {appears}") and text.contains("vanishes {vanishes}")
   expect text.contains(": {appears}–{vanishes}")

@@ -26,8 +26,6 @@ pub fn Yard.format(self, pattern: Str, second: Int) -> Text {
   @zone.format(pattern, Moment.from_seconds(second))
 }
 
-pub fn Yard.time(self, second: Int) -> Text { @format("%H:%M:%S", second) }
-
 // `line` is none if the mistake is a line that's missing.
 pub data Mistake { line: Int?, message: Text }
 
