@@ -24,3 +24,9 @@ test "a label never covers another, or runs off the edge" {
 
   expect picture.lines() == ["second one", "first one", "third one"]
 }
+
+test "a chimney that's narrower than a column is drawn" {
+  corners = [(100.0, 0.0), (100.0, 60.0), (103.0, 60.0), (103.0, 0.0)]
+  chimney = Skyline(corners.map(((azimuth, height)) => Corner { azimuth, height }))
+  expect Panorama(12, 3, 180.0, chimney, :black).lines() == ["", "   █", "   █"]
+}
