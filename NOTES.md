@@ -25,6 +25,7 @@
 - A column takes the best sight of any satellite at any second in it.
 - The time at which a satellite fades or sets is the first second without it.
 - If the clocks change during a pass, its rise and its set each name their own zone. Other times name none.
+- On the arc, each column of the skyline is as high as the highest thing in it. So the edge of a visible part can be drawn over a roof.
 - A label with no room on the arc is left out. Its moment is still in the list below.
 - The yard is at sea level. With no skyline lines, its horizon is open.
 - A direction can have two heights, and a third is a mistake. 0 and 360 are one direction, and if both are given, 360 is the wall's west side.

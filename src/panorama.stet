@@ -30,9 +30,9 @@ pub fn Panorama.new(
   require columns >= 1, rows >= 1
 
   var picture = Panorama { frame: Frame.new((columns, rows)), facing, sky_color }
+  width = 360.0 / F64(columns)
   for column in 0..columns {
-    azimuth = facing + 360.0 * ((F64(column) + 0.5) / F64(columns) - 0.5)
-    height = outline.height_at(azimuth) / 90.0 * F64(8 * rows)
+    height = outline.highest_in(facing - 180.0 + width * F64(column), width) / 90.0 * F64(8 * rows)
     picture.heights.push(height.round().to_int_clamped(0, 8 * rows))
     for row in 0..rows {
       filled = picture.filled((column, row))

@@ -35,7 +35,32 @@ fn runs_counterclockwise(corners: [Corner]) -> Bool {
 pub fn Skyline.height_at(self, direction: F64) -> F64 {
   if @corners.is_empty() { return 0.0 }
   azimuth = compass.normalize(direction)
-  next = @corners.partition_point(corner => corner.azimuth <= azimuth)
+  @height_on_line(@corner_after(azimuth), azimuth)
+}
+
+// Returns the greatest height in the `width` degrees that are clockwise of `direction`.
+pub fn Skyline.highest_in(self, direction: F64, width: F64) -> F64 {
+  if @corners.is_empty() { return 0.0 }
+  start = compass.normalize(direction)
+  var next = @corner_after(start), from = start, highest = 0.0
+  while from < start + width {
+    to = min(@unrolled(next).0, start + width)
+    if from < to {
+      highest = max(highest, max(@height_on_line(next, from), @height_on_line(next, to)))
+    }
+
+    (next, from) = (next + 1, to)
+  }
+
+  highest
+}
+
+fn Skyline.corner_after(self, azimuth: F64) -> Int {
+  @corners.partition_point(corner => corner.azimuth <= azimuth)
+}
+
+// The line is the one that ends at the corner `next`, and mustn't be a wall.
+fn Skyline.height_on_line(self, next: Int, azimuth: F64) -> F64 {
   (left, left_height) = @unrolled(next - 1)
   (right, right_height) = @unrolled(next)
   left_height + (right_height - left_height) * ((azimuth - left) / (right - left))
