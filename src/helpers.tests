@@ -1,5 +1,7 @@
+import colors { ColorSupport }
 import random
 import time
+import extra/tui { Color, Run, Style }
 import ./clock { Span }
 import ./earth { Site }
 import ./month { Month }
@@ -110,6 +112,13 @@ pub fn month_of(file: Str, first: Str) -> Month {
 // Returns the example's file, with its yard somewhere else.
 pub fn moved(location: Str, zone_name: Str) -> Text {
   backyard_file.replace("40.015 -105.270", location).replace("America/Denver", zone_name)
+}
+
+// Whether a terminal that has just these colors can tell the two apart.
+pub fn look_different(one: Color, other: Color, support: ColorSupport) -> Bool {
+  sent =
+    [one, other].map(color => tui.format_runs([Run { text: "x", style: Style { color } }], support))
+  sent[0] != sent[1]
 }
 
 // A pass as it's noted by someone who watches every second. `changes` runs from its rise to its

@@ -1,9 +1,12 @@
 // A Session runs the view with no terminal.
+import colors { ColorSupport }
 import random
 import time
 import ./clock { Span, day, hour }
 import ./compass
-import ./helpers { at, backyard_file, midnight_file, month_of, moved, parked_file, watch }
+import ./helpers {
+  at, backyard_file, look_different, midnight_file, month_of, moved, parked_file, watch,
+}
 
 const up = "\x1b[A"
 const down = "\x1b[B"
@@ -18,10 +21,13 @@ fn backyard() -> App { App(month_of(backyard_file, "2027-01-06")) }
 
 // Returns the text on the screen after these keys are typed.
 fn screen(take state: App, keys: Str, size: (Int, Int) = (80, 24)) -> Text {
+  frame_after(state, keys, size).text()
+}
+
+fn frame_after(take state: App, keys: Str, size: (Int, Int)) -> tui.Frame {
   var session = ui.Session.new(size)
   session.send_keys(keys, uses_alt: false)
-  frame = session.render((edit provider) => with ui.View = edit provider { show(edit state) })
-  frame.text()
+  session.render((edit provider) => with ui.View = edit provider { show(edit state) })
 }
 
 test "the strip scrolls through 31 nights, and stops at the ends" {
@@ -257,6 +263,21 @@ test "s uncovers the passes under a satellite that's visible all night" {
   expect screen(both, "s") == screen(dusk(), "s")
   expect screen(both, "ss").contains("Parked is up for more than a day")
   expect screen(both, "sss").starts_with("Passes over the yard")
+}
+
+test "nothing is drawn in the color of its background, however few colors the terminal has" {
+  support: ColorSupport = each(:true_color, :ansi256, :ansi16)
+  var state = App(month_of(each(backyard_file, far_file), "2027-01-09"))
+  for _ in 0..12 {
+    for keys in ["", "v", "v+", "\r"] {
+      for run in frame_after(state, keys, (80, 24)).runs().flat_map(row => row) {
+        if run.text.is_blank() or run.style.background == :usual { continue }
+        expect look_different(run.style.color, run.style.background, support)
+      }
+    }
+
+    state.move_pass(:later)
+  }
 }
 
 test "random keys at any size keep a pass of the selected night selected, even in odd yards" {
