@@ -55,6 +55,7 @@ The proofs are about calls that return. They don't rule out a panic: indexes and
 | Putting the columns on the screen | Every row and color against a look at each second, at each zoom and with each filter, in three yards |
 | Writing out the local times, the visible times and their total, and the highest point, and putting them on the screen | Each pass of three nights against a look at each second, at each zoom, a pass during a clock change, and long passes' times read back from the screen |
 | The arc's picture | The path of 100 passes against each second, each column of 200 skylines, and the labels by examples |
+| The colors | Nothing on either screen has the color of its background, on terminals with 16, 256 and all colors |
 | Reading the file | Examples, the ends of each range, generated lines, and skylines written in different orders |
 | The keys, the ruler and the rest of the wording | Examples, and random keys at random sizes |
 | A large file | test/large.stet runs the built program on 200 satellites and 3,600 skyline points. Memory isn't tested |

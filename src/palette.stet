@@ -8,8 +8,10 @@ pub const faint = Style { dim: true }
 
 pub const highlight: Color = :rgb(78, 84, 100)
 pub const marker: Color = :rgb(240, 240, 240)
-pub const ground: Color = :rgb(44, 62, 50)
-pub const ground_text: Color = :rgb(150, 180, 155)
+
+// A grayer green would be rounded to the sky's color on a terminal with 16 or 256 colors.
+pub const ground: Color = :rgb(20, 85, 25)
+pub const ground_text: Color = :rgb(205, 215, 205)
 
 pub table color(sight: Sight) -> Color {
   :blocked  => :rgb(200, 95, 70)

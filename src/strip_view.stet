@@ -53,14 +53,17 @@ fn draw_night(edit frame: Frame, row: Int, state: App, night_index: Size, axis: 
   night = state.month.nights[night_index]
   for column, sight in state.colors(night_index, axis) {
     cell = axis.cell(column)
-    background = if night.date == state.night().date and has_selection(state, cell) {
+
+    // Passes outside the night aren't shown, so that time mustn't look like an empty sky.
+    is_hatched = sight is none and not (night.sun_down is some(hours) and hours.overlaps(cell))
+    is_selected = night_index == state.night_index and has_selection(state, cell)
+    background = if is_selected and not is_hatched {
       palette.highlight
     } else {
       palette.sky_color(state.month.yard.sky, cell.middle())
     }
 
-    // Passes outside the night aren't shown, so that time mustn't look like an empty sky.
-    blank = if night.sun_down is some(hours) and hours.overlaps(cell) { " " } else { "░" }
+    blank = if is_hatched { "░" } else { " " }
     style = Style { color: sight.map(palette.color) else palette.highlight, background }
     frame.put(date_width + column, row, sight.map(palette.bar) else blank, style)
   }

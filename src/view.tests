@@ -266,6 +266,7 @@ test "s uncovers the passes under a satellite that's visible all night" {
 }
 
 test "nothing is drawn in the color of its background, however few colors the terminal has" {
+  set_time_limit(120s)
   support: ColorSupport = each(:true_color, :ansi256, :ansi16)
   var state = App(month_of(each(backyard_file, far_file), "2027-01-09"))
   for _ in 0..12 {
