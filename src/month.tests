@@ -47,6 +47,11 @@ test "a night has its evening's date, across a clock change and by the date line
   }
 }
 
+test "the nights skip a date that the yard's calendar skipped" {
+  samoa = month_of(moved("-13.8 -171.8", "Pacific/Apia"), "2011-12-28")
+  expect samoa.nights[..4].map(night => night.date.day) == [28, 29, 31, 1]
+}
+
 test "the midnight sun leaves no night, and the polar night lasts from noon to noon" {
   svalbard = moved("78.2 15.6", "Europe/Oslo")
   expect month_of(svalbard, "2027-06-01").nights.all(night => night.flyovers.is_empty())
