@@ -52,6 +52,21 @@ test "the nights skip a date that the yard's calendar skipped" {
   expect samoa.nights[..4].map(night => night.date.day) == [28, 29, 31, 1]
 }
 
+test "the month starts on the date that's asked for, and each night begins on its own date" {
+  (zone_name, first) = each(
+    ("UTC", "2027-01-06"),
+    ("Europe/London", "2027-03-15"),
+    ("Pacific/Kiritimati", "1994-12-20"),  // It skips a date.
+    ("America/Juneau", "1867-10-01"),      // It repeats one.
+  )
+  file = midnight_file.replace("location 0 0", "location 0 {each(-180, -135, 0, 90, 180)}")
+  found = month_of(file.replace("UTC", zone_name), first)
+  expect "{found.nights[0].date}" == first
+  for night in found.nights {
+    expect found.yard.format("%Y-%m-%d", night.span.start) == "{night.date}"
+  }
+}
+
 test "the midnight sun leaves no night, and the polar night lasts from noon to noon" {
   svalbard = moved("78.2 15.6", "Europe/Oslo")
   expect month_of(svalbard, "2027-06-01").nights.all(night => night.flyovers.is_empty())
