@@ -51,7 +51,7 @@ The proofs are about calls that return. They don't rule out a panic: indexes and
 |-|-|
 | The astronomy: where the Sun, the shadow and a satellite are, and the skyline's height | Against published values, and against a second set of formulas for 400 yards and orbits, from about 1990 to 2047 |
 | The search's leaps | From every second of a day, for yards, orbits and dates from all over the ranges that a file may give |
-| A night's hours and its date | The hours against every second of the Sun, from the equator to the pole, and the date by examples |
+| A night's hours and its date | The hours against every second of the Sun, from the equator to the pole, and the date against the yard's calendar, in zones that skip or repeat one |
 | Putting the columns on the screen | Every row and color against a look at each second, at each zoom and with each filter, in three yards |
 | Writing out the local times, the visible times and their total, and the highest point, and putting them on the screen | Each pass of three nights against a look at each second, at each zoom, a pass during a clock change, and long passes' times read back from the screen |
 | The arc's picture | The path of 100 passes against each second, each column of 200 skylines, and the labels by examples |

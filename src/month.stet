@@ -113,7 +113,7 @@ pub fn Month.new(take home: Yard, first: FirstNight) -> Month {
     span = day_from(start + index * clock.day)
     sun_down = find_sun_down(home.sky, span)
     Night {
-      date: days_after(first, index),
+      date: home.date_at(span.start),
       span,
       sun_down,
       flyovers: if sun_down is some(hours) { up_during(flyovers, hours) } else { [] },
@@ -171,7 +171,7 @@ pub fn Month.night_hours(self) -> Span {
 
 // Returns the date of the night that's under way at `now`, or by day, of the one that's coming.
 pub fn tonight(home: Yard, now: Int) -> Date {
-  var date = days_after(home.zone.to_local(Moment.from_seconds(now)).date, -2)
+  var date = days_after(home.date_at(now), -2)
   loop {
     span = day_from(solar_noon(home, date))
     if now < (find_sun_down(home.sky, span) else span).end { return date }
@@ -245,7 +245,9 @@ fn solar_noon(home: Yard, date: Date) -> Int {
 
   turned = (180.0 - home.longitude) / 360.0 * F64(clock.day)
   in_utc_day = turned.round().to_int() else panic("a longitude is finite")
-  in_utc_day + (by_clock - in_utc_day + clock.day / 2).floor_div(clock.day) * clock.day
+
+  // Of two that are as near, the earlier is the one that's on this date.
+  in_utc_day + (by_clock - in_utc_day - clock.day / 2).ceil_div(clock.day) * clock.day
 }
 
 fn find_sun_down(overhead: Sky, span: Span) -> Span? {

@@ -26,6 +26,10 @@ pub fn Yard.format(self, pattern: Str, second: Int) -> Text {
   @zone.format(pattern, Moment.from_seconds(second))
 }
 
+pub fn Yard.date_at(self, second: Int) -> time.Date {
+  @zone.to_local(Moment.from_seconds(second)).date
+}
+
 // `line` is none if the mistake is a line that's missing.
 pub data Mistake { line: Int?, message: Text }
 
