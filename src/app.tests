@@ -1,3 +1,4 @@
+import random
 import ./helpers { backyard_file, month_of, moved }
 
 fn backyard() -> App { App(month_of(backyard_file, "2027-01-06")) }
@@ -59,5 +60,38 @@ test "stepping keeps to the one satellite that's shown" {
     listed = state.month.nights.flat_map(night => night.flyovers)
     expect state.walk(:later)
       == listed.filter(index => state.month.flyovers[index].satellite == satellite)
+  }
+}
+
+// The claims would allow no selection at all, one that's filtered out, or a zoom that misses it.
+test "the selected pass is one that's shown, and is in view at every zoom" {
+  file = moved("69.6 19", "Europe/Oslo").replace("=765", "=20200")
+  var state = App(month_of(file, each("2027-07-10", "2027-11-10"))), rng = random.new(1)
+  for _ in 0..1000 {
+    match rng.below(7) {
+      0 => state.move_pass(:later)
+      1 => state.move_pass(:earlier)
+      2 => state.move_nights(rng.below(15) - 7)
+      3 => state.toggle_visible_only()
+      4 => state.cycle_satellites()
+      5 => state.zoom_in()
+      else => state.zoom_out()
+    }
+
+    night = state.night()
+    shown = night.flyovers.filter(index => {
+      flyover = state.month.flyovers[index]
+      is_seen = flyover.pass.stretches.any(
+        part => part.sight == :visible and part.span.overlaps(night.span)
+      )
+      (state.only_satellite else flyover.satellite) == flyover.satellite
+        and (is_seen or not state.is_visible_only)
+    })
+
+    expect (state.selected is none) == shown.is_empty()
+    index = state.selected else continue
+    axis = state.axis(state.night_index, 67)
+    in_view = Span { start: axis.start, end: axis.cell(66).end }
+    expect shown.has(index) and state.month.flyovers[index].pass.span.overlaps(in_view)
   }
 }
