@@ -29,19 +29,21 @@ A full-screen terminal program that shows a month of satellite passes over one y
 
 Straight lines join the skyline's points, clockwise all the way around. Give a wall's two heights on neighboring lines, in the order that you meet them as you turn clockwise. An orbit's `altitude` is in kilometers and its angles are in degrees. At the time `epoch`, `node` is the right ascension of its ascending node, and `phase` is how far the satellite is past that node.
 
-Times are exact for these circular orbits, which drift with the Earth's bulge. Drag and refraction are left out, so a real satellite will stray from them over a month.
+Times are worked out to the second for these circular orbits, which drift with the Earth's bulge. Drag and refraction are left out, so a real satellite will stray from them over a month. The shadow is that of a round Earth with no air, which usually moves a fade by a few seconds, and by minutes if the satellite only grazes it. The Sun's place is good to 0.01° from 1950 to 2050, and is less sure outside those years.
 
 ## What's proved
 
 - **Sights.** A second is judged visible exactly when the satellite is sunlit, above the skyline and in a dark sky. Any other color gives a true reason: the skyline first, then the shadow, and then twilight.
 - **The month.** Each pass is given to the satellite that flies it, with every second as it was judged. None is split, at midnight or elsewhere, or found twice. None is missed or starts late.†
-- **Nights.** The 31 nights follow each other with no gap. Each lists the passes that are up in its hours, once each and in the order that they rise.
-- **The strip.** At any zoom and with either filter, a column's color is how one of the shown satellites looks at one of its seconds. No second of the night's hours that the filters let through looks better than its column, so a visible one is never hidden.† Zoomed out, a row spans all of its night's hours.
-- **A pass's times.** The summary and the arc are given the selected pass's own satellite, rise, set and highest second. Its moments are exactly the seconds at which its look changes, and its visible times exactly those at which it can be seen. A pass of more than a day is cut to the selected night.
+- **Nights.** The 31 nights follow each other with no gap. Each lists the passes that are up in its hours, once each and in the order that they rise.‡
+- **The strip.** At any zoom and with either filter, a column's color is how one of the shown satellites looks at one of its seconds. No second of the night's hours that the filters let through looks better than its column, so a visible one in those hours is never hidden.†‡ Zoomed out, a row spans all of its night's hours.
+- **A pass's times.** The summary and the arc are given the selected pass's own satellite, rise, set and highest second. Its moments are exactly the seconds at which its look changes, and its visible times exactly those at which it can be seen.† A pass of more than a day is cut to the selected night.
 - **The summary** names that satellite, gives the rise and set of a pass of up to a day, and says "Visible" exactly if the pass can be seen.
 - **Zooming** leaves the selected pass and its times as they were, and no zoom, scroll or filter changes the month's passes.
 
 † Provided that the search's leaps over the time below the horizon are safe, which is only tested.
+
+‡ That a night's hours run from sunset to sunrise is only tested, as are its date and which date the month starts on.
 
 The proofs are about calls that return. They don't rule out a panic: indexes and overflow are checked at run time.
 
@@ -57,5 +59,5 @@ The proofs are about calls that return. They don't rule out a panic: indexes and
 | The arc's picture | The path of 100 passes against each second, each column of 200 skylines, and the labels by examples |
 | The colors | Nothing on either screen has the color of its background, on terminals with 16, 256 and all colors |
 | Reading the file | Examples, the ends of each range, generated lines, and skylines written in different orders |
-| The keys, the ruler and the rest of the wording | Examples, and random keys at random sizes |
+| The keys, which pass is selected, the ruler and the rest of the wording | Examples, and random keys at random sizes |
 | A large file | test/large.stet runs the built program on 200 satellites and 3,600 skyline points. Memory isn't tested |
