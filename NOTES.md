@@ -1,15 +1,9 @@
 # Notes
 
 ## Open questions
-- **Are skyline heights angles?** The spec says "heights by compass direction". They're taken as degrees above the horizon, since a height in meters would need a distance too.
-- **How dark is dark enough?** The Sun has to be 6° below the horizon, unless the yard's file gives another depth.
-- **What color is a pass that only twilight hides?** It isn't blocked, shadowed or visible, so it has a fourth color.
-- **Does the strip show only the visible parts, or every pass?** The spec says both. It starts with every pass, with the visible parts brightest, and a key hides the rest.
-- **How exact should the shadow be?** It's that of a sphere as wide as the equator. The real, flatter Earth would keep the space station lit some 4 seconds longer in winter, and minutes longer when it grazes the shadow.
 - **Should the strip scroll sideways?** Zooming centers on the middle of the pass, and the closest view is 20 minutes wide. So a longer pass's visible part can be off the screen, though its arc is whole. The alternative is keys that pan.
 - **Should a clock change be marked?** Rows on its other side are an hour off the ruler, and a time in the repeated hour names no zone unless it's a rise or a set. The alternative is a mark on those rows, and a zone on every such time.
 - **Is a blank wait at the start acceptable?** It's under a tenth of a second for three satellites, and about 5 seconds for 200. The alternative is a line that shows progress.
-- **Would you wait four times as long for a stronger proof?** The search leaps over the time when a satellite is down. Looking at every second would make "no pass is missed" hold with no proviso.
 
 ## Rules that must always hold
 1. A satellite is called visible exactly when it's sunlit, above my skyline and in a dark enough sky.
@@ -20,6 +14,12 @@
 6. A mistake in my yard's file is pointed out, and never guessed at.
 
 ## Other rules
+- Skyline heights are angles, in degrees above the horizon.
+- The sky is dark enough once the Sun is 6° below the horizon, unless the yard's file gives another depth.
+- A pass that only twilight hides has a color of its own.
+- The strip starts with every pass, with the visible parts brightest, and a key hides the rest.
+- The Earth's shadow is that of a sphere as wide as the equator.
+- The search leaps over the time when a satellite is down, since looking at every second takes four times as long.
 - A night has its evening's date (the one on the yard's calendar at the solar noon before it), and lists the passes that are up between sunset and sunrise. Daytime is hatched, and passes that are wholly within it are left out.
 - Until sunrise, "tonight" is the night that began last evening.
 - Nights divide at the yard's mean solar noon. A pass that's up in two nights, as in a polar winter, is listed under both.
@@ -36,6 +36,6 @@
 - The yard is at sea level. With no skyline lines, its horizon is open.
 - A direction can have two heights, and a third is a mistake. 0 and 360 are one direction, and if both are given, 360 is the wall's west side.
 - Skyline lines can come in any order. But a wall is a mistake if another skyline line is between its two, or if the whole list runs counterclockwise.
-- A skyline name can't start with a number, or have a direction followed by one, since that looks like a second corner. Nor can it start with a unit of length, such as m or ft.
+- A skyline name is free text. But it can't start with a number, or have a direction followed by one, since that looks like a second corner. Nor can it start with a unit of length, such as m or ft.
 - An orbit's altitude has to be from 100 to 1,500,000 km.
 - A mistake in the file exits with 1, and one on the command line with 2.
