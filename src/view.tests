@@ -45,6 +45,36 @@ test "the ruler repeats an hour on the night when the clocks go back" {
   expect screen(state, down, (160, 24)).count("▏01:00") == 1
 }
 
+// Returns what each row has between its date and its strip, on a screen that fits all 31.
+fn row_marks(take state: App, keys: Str) -> List<Text> {
+  screen(state, keys, (80, 38)).lines()[3..34].map(line => {
+    after_date = line.pad_end(80).char_list()[13..].map(letter => "{letter}").join("")
+    after_date[..after_date.skip(0, ascii_set("+-*0123456789hms"))]
+  })
+}
+
+fn rows_of(count: Size, mark: Text) -> List<Text> { List.filled(count, mark) }
+
+test "the rows on the other side of a clock change are marked with what to add to the ruler" {
+  state = App(month_of(backyard_file, "2027-03-01"))
+  expect row_marks(state, "") == rows_of(12, "") + rows_of(1, "*") + rows_of(18, "+1h")
+  expect row_marks(state, down.repeat(19)) == rows_of(12, "-1h") + rows_of(1, "*") + rows_of(18, "")
+  expect row_marks(state, down.repeat(12)) == rows_of(12, "*") + rows_of(1, "") + rows_of(18, "*")
+}
+
+test "only the part of a row that's on the screen decides its mark" {
+  state = App(month_of(backyard_file, "2027-03-01"))
+  var keys = "+++"
+  while not screen(state, keys).contains("ISS is up 18:27:11") and keys.size < 20 { keys += right }
+  expect screen(state, keys).contains("ISS is up 18:27:11")
+  expect row_marks(state, keys) == rows_of(13, "") + rows_of(18, "+1h")
+}
+
+test "a clock change of half an hour is marked in minutes" {
+  state = App(month_of(moved("-31.55 159.08", "Australia/Lord_Howe"), "2027-10-01"))
+  expect row_marks(state, "") == rows_of(1, "") + rows_of(1, "*") + rows_of(29, "+30m")
+}
+
 test "the pointer follows the selected pass" {
   state = backyard()
   expect column_of('▾', screen(state, right.repeat(4))) > column_of('▾', screen(state, ""))
