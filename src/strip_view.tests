@@ -1,3 +1,4 @@
+import random
 import ./helpers { Watched, backyard_file, month_of, moved, watch }
 import ./sky { Sight }
 
@@ -170,4 +171,89 @@ test "each mark on the ruler is whole and is in the column of its time, even as 
 
     state.zoom_in()
   }
+}
+
+// Returns the column at which the strip begins, as the line under the ruler does.
+fn left_edge(frame: Frame) -> Int { frame.text().lines()[1].skip(0, " ") }
+
+// Returns the seconds that a mark such as -1h30m says to add. No mark says to add nothing.
+fn read_amount(mark: Str) -> Int {
+  var total = 0, number = 0
+  for letter in mark.trim_chars(ascii_set("+-")).bytes {
+    if letter.to_digit(10) is some(digit) {
+      number = 10 * number + digit
+    } else {
+      unit = "hms".find(letter) else panic("{mark} isn't an amount")
+      (total, number) = (total + number * [3600, 60, 1][unit], 0)
+    }
+  }
+
+  expect number == 0 and (total == 0) == mark.is_empty()
+  expect mark.is_empty() or mark[0] is '+' | '-'
+  if mark.starts_with("-") { -total } else { total }
+}
+
+// Returns the time that the yard's clocks show, in seconds from midnight.
+fn on_clock(home: Yard, second: Int) -> Int {
+  shown = home.zone.to_local(Moment.from_seconds(second)).time
+  3600 * shown.hour + 60 * shown.minute + shown.second
+}
+
+// Compares each row's clock with the ruler's, at both ends of every column. Returns the marks.
+fn check_marks(state: App, frame: Frame) -> List<Text> {
+  (home, left) = (state.month.yard, left_edge(frame))
+  ruler = state.axis(state.night_index, frame.columns - left)
+  lines = frame.text().lines()
+  List.filled_by(31, index => {
+    letters = lines[ruler_height + index].pad_end(left).char_list()
+    mark: Text = letters[date_width..left].map(letter => "{letter}").join("").trim()
+    var amounts = Set<Int>()
+    for column in 0..ruler.columns {
+      for second in [ruler.cell(column).start, ruler.cell(column).end - 1] {
+        in_row = on_clock(home, second + (index - state.night_index) * 86_400)
+        _ = amounts.add((in_row - on_clock(home, second)).floor_mod(86_400))
+      }
+    }
+
+    if mark == "*" {
+      expect amounts.size > 1
+    } else {
+      expect amounts.keys() == [read_amount(mark).floor_mod(86_400)]
+    }
+
+    mark
+  })
+}
+
+test "a row's clock times are the ruler's plus its mark, or else it has a *, and nothing shifts" {
+  set_time_limit(120s)
+  (place, zone_name, first) = each(
+    ("40 -105", "America/Denver", "2027-03-01"),
+    ("40 -105", "America/Denver", "2027-11-06"),  // They change in the first night.
+    ("51.5 0", "Europe/London", "2027-10-01"),    // They change in the last but one.
+    ("-31.55 159.08", "Australia/Lord_Howe", "2027-03-20"),
+    ("-72 2.5", "Antarctica/Troll", "2027-03-10"),     // They change by two hours.
+    ("30 31", "Africa/Cairo", "2010-09-05"),           // They change twice.
+    ("55.8 37.6", "Europe/Moscow", "2014-10-10"),      // The zone keeps its name.
+    ("6.3 -10.8", "Africa/Monrovia", "1971-12-25"),    // They change by 44m 30s.
+    ("8.7 167.7", "Pacific/Kwajalein", "1969-09-20"),  // They go back by 23 hours.
+    ("85 140", "Europe/London", "2027-10-31"),         // They change just before a polar night.
+  )
+  var state = App(month_of(moved(place, zone_name), first)), rng = random.new(1)
+  var edges = Set<Int>(), marks = Set<Text>()
+  for step in 0..24 {
+    for _ in app.Zoom.all { state.zoom_out() }
+    for _ in app.Zoom.all {
+      var frame = Frame.new(([80, 41, 157][step % 3], 33))
+      draw(edit frame, state)
+      marks.extend(check_marks(state, frame))
+      _ = edges.add(left_edge(frame))
+      state.zoom_in()
+    }
+
+    for _ in 0..rng.below(12) { state.move_pass(:later) }
+    state.move_nights(rng.below(31) - 15)
+  }
+
+  expect edges.size == 1 and marks.size > 1
 }
