@@ -2,7 +2,7 @@
 
 ## Open questions
 - **Should the strip scroll sideways?** Zooming centers on the middle of the pass, and the closest view is 20 minutes wide. So a longer pass's visible part can be off the screen, though its arc is whole. The alternative is keys that pan.
-- **Should a clock change be marked?** Rows on its other side are an hour off the ruler, and a time in the repeated hour names no zone unless it's a rise or a set. The alternative is a mark on those rows, and a zone on every such time.
+- **Should a time in the repeated hour name its zone?** It names none unless it's a rise or a set.
 - **Is a blank wait at the start acceptable?** It's under a tenth of a second for three satellites, and about 5 seconds for 200. The alternative is a line that shows progress.
 
 ## Rules that must always hold
@@ -12,6 +12,7 @@
 4. No pass of a night is missed, and none is counted twice in it.
 5. However far I zoom out, the strip never hides a visible second, and never shows one that isn't there.
 6. A mistake in my yard's file is pointed out, and never guessed at.
+7. A row with no mark can be read straight off the ruler, and a row with an amount can be once I add it.
 
 ## Other rules
 - Skyline heights are angles, in degrees above the horizon.
@@ -25,7 +26,9 @@
 - Nights divide at the yard's mean solar noon. A pass that's up in two nights, as in a polar winter, is listed under both.
 - If a pass of up to a day is up at that noon, each of its times names its weekday.
 - A pass of more than a day is described a night at a time, from noon to noon.
-- The rows line up by the Sun, and the ruler gives the selected night's clock times. So it's an hour off for rows on the other side of a clock change.
+- The rows line up by the Sun, and the ruler gives the selected night's clock times. A row whose times on the screen differ from those is marked with what to add, or with `*` if that changes along the row.
+- A mark leaves out whole days, so a zone that only skips or repeats a date has none. An odd amount is given in full, as in `+44m30s`.
+- A month with a clock change keeps room for its widest mark, whether or not one is showing.
 - If several things hide a satellite, the skyline counts first, then the shadow, and then twilight.
 - A column takes the best sight of any satellite at any second in it.
 - The time at which a satellite fades or sets is the first second without it.

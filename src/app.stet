@@ -89,6 +89,17 @@ fn App.shown_span(self, night: Night) -> Span {
   Span { start: center - reach, end: center + reach }.shifted(night.span.start)
 }
 
+// Returns a span that holds every row, whatever is selected and at any zoom. A view that's centered
+// on an end of the night reaches past it by half its width, and by a little for whole columns.
+pub fn App.reach(self) -> Span {
+  hours = @month.night_hours()
+  margin = Zoom.all.filter_map(zoom => zoom.seconds).max() else panic("some zooms have a width")
+  Span {
+    start: @month.nights[0].span.start + hours.start - margin,
+    end: @month.nights[month.night_count - 1].span.start + hours.end + margin,
+  }
+}
+
 // Returns the color of each column in a night's row.
 pub fn App.colors(self, night_index: Size, axis: Axis) -> List<Sight?> {
   require night_index < @month.nights.size

@@ -23,6 +23,8 @@ pub fn Axis.cell(self, column: Int) -> Span {
   Span { start: @start + column * @step, end: @start + (column + 1) * @step }
 }
 
+pub fn Axis.span(self) -> Span { Span { start: @start, end: @start + @columns * @step } }
+
 // The column may be off either end of the axis.
 pub fn Axis.column_of(self, second: Int) -> Int { (second - @start).floor_div(@step) }
 

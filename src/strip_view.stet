@@ -5,8 +5,10 @@ import ./app { App }
 import ./clock { Span, hour, minute }
 import ./month { Night }
 import ./palette
+import ./row_mark { RowMark }
 import ./strip { Axis }
 import ./yard { Yard }
+import ./zones
 
 const date_width = 13
 const mark_width = 7
@@ -26,30 +28,55 @@ const mark_gaps = [
 
 pub fn date_label(night: Night) -> Text { zone.format("%a %e %b", night.date.start_of_day()) }
 
-pub fn draw(edit frame: Frame, state: App) {
-  columns = frame.columns - date_width
-  if columns < 1 or frame.rows <= ruler_height { return }
+// The strip has `columns` columns from `left` on, and a row for each of `rows` nights from `top`
+// on.
+data Layout { left: Int, columns: Size, top: Size, rows: Size }
+
+// Returns none if there's no room for the strip.
+fn lay_out(state: App, width: Int, height: Int) -> Layout? {
+  // The room for marks is the same all month, so that the strip doesn't shift as they come and go.
+  left = date_width + row_mark.width(state.month.yard.zone, state.reach())
+  if width <= left or height <= ruler_height { return none }
 
   // The selected night stays in the middle, except near the ends of the month.
-  nights = state.month.nights
-  rows = min(frame.rows - ruler_height, nights.size)
-  top = (state.night_index - rows / 2).clamp(0, nights.size - rows)
-  for index in top..top + rows {
-    night = nights[index]
-    axis = state.axis(index, columns)
-    row = index - top + ruler_height
-    draw_night(edit frame, row, state, index, axis)
+  count = state.month.nights.size
+  rows = min(height - ruler_height, count)
+  top = (state.night_index - rows / 2).clamp(0, count - rows)
+  Layout { left, columns: width - left, top, rows }
+}
+
+// Returns the mark of each row, from the top down.
+fn row_marks(state: App, layout: Layout) -> List<RowMark> {
+  ruler = state.axis(state.night_index, layout.columns).span()
+  List.filled_by(layout.rows, row => {
+    row_mark.find(state.month.yard.zone, ruler, layout.top + row - state.night_index)
+  })
+}
+
+// Says what the marks mean, if a strip of this size shows any.
+pub fn legend(state: App, width: Int, height: Int) -> Text? {
+  row_mark.legend(row_marks(state, try lay_out(state, width, height)))
+}
+
+pub fn draw(edit frame: Frame, state: App) {
+  layout = lay_out(state, frame.columns, frame.rows) else return
+  for position, mark in row_marks(state, layout) {
+    (index, row) = (layout.top + position, ruler_height + position)
+    night = state.month.nights[index]
+    axis = state.axis(index, layout.columns)
+    frame.put(date_width, row, mark.label(), palette.strong)
+    draw_night(edit frame, layout.left, row, state, index, axis)
     if index == state.night_index {
       frame.put(0, row, "▸ {date_label(night)} ", Style { reverse: true })
-      draw_ruler(edit frame, state.month.yard, axis)
-      draw_pointer(edit frame, state, axis)
+      draw_ruler(edit frame, layout.left, state.month.yard, axis)
+      draw_pointer(edit frame, layout.left, state, axis)
     } else {
       frame.put(2, row, date_label(night), palette.plain)
     }
   }
 }
 
-fn draw_night(edit frame: Frame, row: Int, state: App, night_index: Size, axis: Axis) {
+fn draw_night(edit frame: Frame, left: Int, row: Int, state: App, night_index: Size, axis: Axis) {
   night = state.month.nights[night_index]
   for column, sight in state.colors(night_index, axis) {
     cell = axis.cell(column)
@@ -65,7 +92,7 @@ fn draw_night(edit frame: Frame, row: Int, state: App, night_index: Size, axis: 
 
     blank = if is_hatched { "░" } else { " " }
     style = Style { color: sight.map(palette.color) else palette.highlight, background }
-    frame.put(date_width + column, row, sight.map(palette.bar) else blank, style)
+    frame.put(left + column, row, sight.map(palette.bar) else blank, style)
   }
 }
 
@@ -73,27 +100,25 @@ fn has_selection(state: App, cell: Span) -> Bool {
   state.selected is some(index) and state.month.flyovers[index].pass.span.overlaps(cell)
 }
 
-fn draw_pointer(edit frame: Frame, state: App, axis: Axis) {
-  frame.put(date_width, 1, "─".repeat(axis.columns), palette.faint)
+fn draw_pointer(edit frame: Frame, left: Int, state: App, axis: Axis) {
+  frame.put(left, 1, "─".repeat(axis.columns), palette.faint)
   for column in 0..axis.columns {
-    if has_selection(state, axis.cell(column)) {
-      frame.put(date_width + column, 1, "▾", palette.strong)
-    }
+    if has_selection(state, axis.cell(column)) { frame.put(left + column, 1, "▾", palette.strong) }
   }
 }
 
-fn draw_ruler(edit frame: Frame, home: Yard, axis: Axis) {
+fn draw_ruler(edit frame: Frame, left: Int, home: Yard, axis: Axis) {
   gap = mark_gaps.first_where(seconds => seconds / axis.step >= mark_width) else (6 * hour)
 
   // A clock change brings two marks an hour closer, where they may not both fit.
   var first_free = 0
   for column in 0..axis.columns {
     cell = axis.cell(column)
-    on_clock = cell.start + home.zone.offset_at(Moment.from_seconds(cell.start)).seconds
+    on_clock = cell.start + zones.offset_at(home.zone, cell.start)
     mark = cell.start + (-on_clock).floor_mod(gap)
     label = home.format("▏%H:%M", mark)
     if cell.has(mark) and first_free <= column <= axis.columns - label.char_count() {
-      frame.put(date_width + column, 0, label, palette.faint)
+      frame.put(left + column, 0, label, palette.faint)
       first_free = column + label.char_count()
     }
   }

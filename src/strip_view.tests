@@ -63,8 +63,9 @@ fn best_watched(state: App, passes: [Watched], cell: Span) -> (Sight, Char)? {
 fn check_rows(state: App, watched: [List<Watched>], size: (Int, Int)) {
   var frame = Frame.new(size)
   draw(edit frame, state)
+  left = left_edge(frame)
   (nights, lines, runs) = (state.month.nights, frame.text().lines(), frame.runs())
-  ruler = state.axis(state.night_index, size.0 - date_width)
+  ruler = state.axis(state.night_index, size.0 - left)
   top = nights.find_where(night => lines[ruler_height].contains(date_label(night)))
     else panic("no date")
   expect top <= state.night_index < top + size.1 - ruler_height
@@ -76,12 +77,12 @@ fn check_rows(state: App, watched: [List<Watched>], size: (Int, Int)) {
     expect lines[row].contains(date_label(nights[index]))
     expect (letters[0] == '▸') == (index == state.night_index)
 
-    for column, letter in letters[date_width..] {
+    for column, letter in letters[left..] {
       // Every row lines up with the selected one, a whole number of days away.
       start = ruler.start + column * ruler.step + (index - state.night_index) * 86_400
       cell = Span { start, end: start + ruler.step }
       if best_watched(state, watched[index], cell) is some((sight, bar)) {
-        expect letter == bar and inks[date_width + column] == palette.color(sight)
+        expect letter == bar and inks[left + column] == palette.color(sight)
       } else {
         is_night = nights[index].sun_down is some(hours) and hours.overlaps(cell)
         expect letter == if is_night { ' ' } else { '░' }
@@ -110,12 +111,15 @@ test "every row is drawn as watching each second finds it, whatever the zoom, sc
   )
   expect Sight.all.all(sight => watched.any(night => night.any(pass => pass.sights.has(sight))))
 
+  // The narrowest frame has three columns of the strip.
+  sizes = [(80, 33), (157, 9), ((lay_out(state, 80, 33) else panic("it fits")).left + 3, 4)]
+
   // All the satellites, and then each alone, with the selection moving from the top to the bottom.
   for _ in 0..4 {
     for _ in 0..2 {
       for _ in app.Zoom.all { state.zoom_out() }
       for _ in app.Zoom.all {
-        for size in [(80, 33), (157, 9), (16, 4)] { check_rows(state, watched, size) }
+        for size in sizes { check_rows(state, watched, size) }
         state.zoom_in()
       }
 
@@ -154,8 +158,8 @@ test "each mark on the ruler is whole and is in the column of its time, even as 
     for width in 60..200 {
       var frame = Frame.new((width, 3))
       draw(edit frame, state)
-      axis = state.axis(0, width - date_width)
-      ruler = frame.text().lines()[0].pad_end(width).char_list()[date_width..]
+      axis = state.axis(0, width - left_edge(frame))
+      ruler = frame.text().lines()[0].pad_end(width).char_list()[left_edge(frame)..]
       expect ruler.count(letter => letter == '▏') >= 2
       for column, letter in ruler {
         if letter != '▏' { continue }
@@ -237,7 +241,7 @@ test "a row's clock times are the ruler's plus its mark, or else it has a *, and
     ("55.8 37.6", "Europe/Moscow", "2014-10-10"),      // The zone keeps its name.
     ("6.3 -10.8", "Africa/Monrovia", "1971-12-25"),    // They change by 44m 30s.
     ("8.7 167.7", "Pacific/Kwajalein", "1969-09-20"),  // They go back by 23 hours.
-    ("85 140", "Europe/London", "2027-10-31"),         // They change just before a polar night.
+    ("85 160", "Europe/London", "2027-10-31"),         // They change just before a polar night.
   )
   var state = App(month_of(moved(place, zone_name), first)), rng = random.new(1)
   var edges = Set<Int>(), marks = Set<Text>()
@@ -256,4 +260,18 @@ test "a row's clock times are the ruler's plus its mark, or else it has a *, and
   }
 
   expect edges.size == 1 and marks.size > 1
+}
+
+test "a month with no clock change leaves no room for marks" {
+  (file, first) = each(
+    (backyard_file, "2027-01-06"),
+    (backyard_file, "2027-02-10"),                             // It ends on the night before one.
+    (backyard_file, "2027-03-14"),                             // It starts on the night after one.
+    (moved("60.7 -135", "America/Whitehorse"), "2020-10-20"),  // Only the zone's name changes.
+    (moved("-13.8 -171.8", "Pacific/Apia"), "2011-12-20"),     // Only the date does.
+  )
+  state = App(month_of(file, first))
+  var frame = Frame.new((80, 33))
+  draw(edit frame, state)
+  expect left_edge(frame) == 13 and legend(state, 80, 33) is none
 }

@@ -30,8 +30,11 @@ pub fn show(edit state: App) {
 fn show_strip(edit state: App, selected: Arc?) {
   subject = state.only_satellite.map(only => state.month.yard.satellites[only].name) else "Passes"
   heading("{subject} over the yard")
-  ui.canvas((edit frame) => strip_view.draw(edit frame, state))
-  ui.separator()
+  ui.with_size((columns, rows) => {
+    ui.canvas((edit frame) => strip_view.draw(edit frame, state))
+    separator_with(strip_view.legend(state, columns, rows - 1))
+  })
+
   if selected is some(pass) {
     show_summary(pass, state.month.yard)
   } else {
@@ -86,6 +89,14 @@ fn show_summary(pass: Arc, home: Yard) {
   ui.label(summary.overview(pass, home))
   style = if pass.visible_spans().is_empty() { palette.faint } else { palette.ink(:visible) }
   ui.label(summary.visibility(pass, home), style)
+}
+
+// The note shares the separator's row, so that no night scrolls away to make room for it.
+fn separator_with(note: Text?) {
+  ui.row(gap: 1, () => {
+    if note is some(text) { ui.label(text) }
+    ui.column(width: :fill, () => ui.separator())
+  })
 }
 
 fn why_no_pass(state: App) -> Str {

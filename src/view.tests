@@ -75,6 +75,21 @@ test "a clock change of half an hour is marked in minutes" {
   expect row_marks(state, "") == rows_of(1, "") + rows_of(1, "*") + rows_of(29, "+30m")
 }
 
+test "the screen says what a mark means, just while a row has it" {
+  var state = App(month_of(backyard_file, "2027-03-01"))
+  (size, zoom) = (each((80, 24), (80, 14)), each("", "+++"))
+  for _ in 0..month.night_count {
+    text = screen(state, zoom, size)
+    for mark in ["+1h", "-1h"] {
+      expect text.contains("Mar {mark}") == text.contains("\n{mark}: add to the ruler ")
+    }
+
+    expect text.contains("Mar *") == text.contains("*: off the ruler by an amount that changes ─")
+    expect text.count(" Mar") == size.1 - 7
+    state.move_nights(1)
+  }
+}
+
 test "the pointer follows the selected pass" {
   state = backyard()
   expect column_of('▾', screen(state, right.repeat(4))) > column_of('▾', screen(state, ""))
