@@ -45,6 +45,18 @@ test "the ruler repeats an hour on the night when the clocks go back" {
   expect screen(state, down, (160, 24)).count("▏01:00") == 1
 }
 
+const london_file = """
+  location 51.5 -0.1
+  zone Europe/London
+  skyline N 20
+  satellite High altitude=3000 inclination=70 node=0 phase=300 epoch=2027-10-31T00:00:00Z
+  """
+
+test "the ruler shows where the clocks go forward" {
+  ruler = screen(App(month_of(london_file, "2027-03-27")), "").lines()[1]
+  expect ruler.ends_with("▏22:00    ▏00:00▏02:00     ▏04:00")
+}
+
 // Returns what each row has between its date and its strip, on a screen that fits all 31.
 fn row_marks(take state: App, keys: Str) -> List<Text> {
   screen(state, keys, (80, 38)).lines()[3..34].map(line => {
