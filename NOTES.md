@@ -27,6 +27,7 @@
 - If a pass of up to a day is up at that noon, each of its times names its weekday.
 - A pass of more than a day is described a night at a time, from noon to noon.
 - The rows line up by the Sun, and the ruler gives the selected night's clock times. A row whose times on the screen differ from those is marked with what to add, or with `*` if that changes along the row.
+- On the night of a clock change, the ruler has a label at the change, and one before it. A label that's in the way is left out.
 - A mark leaves out whole days, so a zone that only skips or repeats a date has none. An odd amount is given in full, as in `+44m30s`.
 - A month with a clock change keeps room for its widest mark, whether or not one is showing.
 - If several things hide a satellite, the skyline counts first, then the shadow, and then twilight.

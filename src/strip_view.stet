@@ -11,6 +11,7 @@ import ./yard { Yard }
 import ./zones
 
 const date_width = 13
+const label_width = 6
 const mark_width = 7
 const ruler_height = 2
 
@@ -110,16 +111,33 @@ fn draw_pointer(edit frame: Frame, left: Int, state: App, axis: Axis) {
 fn draw_ruler(edit frame: Frame, left: Int, home: Yard, axis: Axis) {
   gap = mark_gaps.first_where(seconds => seconds / axis.step >= mark_width) else (6 * hour)
 
-  // A clock change brings two marks an hour closer, where they may not both fit.
-  var first_free = 0
-  for column in 0..axis.columns {
+  // A clock change has the first choice of room, since counting on past it gives wrong times.
+  changes = zones.changes_during(home.zone, axis.span())
+  var taken = changes.map(change => label_change(edit frame, left, home, axis, change))
+  for column in 0..=axis.columns - label_width {
     cell = axis.cell(column)
     on_clock = cell.start + zones.offset_at(home.zone, cell.start)
     mark = cell.start + (-on_clock).floor_mod(gap)
-    label = home.format("▏%H:%M", mark)
-    if cell.has(mark) and first_free <= column <= axis.columns - label.char_count() {
-      frame.put(left + column, 0, label, palette.faint)
-      first_free = column + label.char_count()
+    room = Span { start: column, end: column + label_width }
+    if cell.has(mark) and not taken.any(other => other.overlaps(room)) {
+      frame.put(left + column, 0, home.format("▏%H:%M", mark), palette.faint)
+      taken.push(room)
     }
   }
+
+  // Counting back past it does too, so the columns before it need a label of their own.
+  if not changes.is_empty() and taken.all(room => room.start >= taken[0].start) {
+    label = home.format("%H:%M:%S▕", axis.start)
+    frame.put(left - label.char_count(), 0, label, palette.faint)
+  }
+}
+
+// Returns the columns that the label takes. At the end of the ruler, it goes before its line.
+fn label_change(edit frame: Frame, left: Int, home: Yard, axis: Axis, change: Int) -> Span {
+  column = axis.column_of(change)
+  fits = column + label_width <= axis.columns
+  label = home.format(if fits { "▏%H:%M" } else { " %H:%M▕" }, change)
+  start = if fits { column } else { column - label.char_count() }
+  frame.put(left + start, 0, label, palette.faint)
+  Span { start, end: start + label.char_count() }
 }

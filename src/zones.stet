@@ -16,13 +16,19 @@ pub fn steady_until(clocks: Zone, start: Int, end: Int) -> Int {
   min(change.seconds(), end)
 }
 
-// Returns each offset that the clocks have during `span`, once.
-pub fn offsets_during(clocks: Zone, span: Span) -> List<Int> {
-  var offsets = List<Int>(), second = span.start
+// Returns each second of `span` after its first at which the clocks go forward or back.
+pub fn changes_during(clocks: Zone, span: Span) -> List<Int> {
+  var changes = List<Int>(), second = steady_until(clocks, span.start, span.end)
   while second < span.end {
-    _ = offsets.push_unique(offset_at(clocks, second))
+    if offset_at(clocks, second) != offset_at(clocks, second - 1) { changes.push(second) }
     second = steady_until(clocks, second, span.end)
   }
 
-  offsets
+  changes
+}
+
+// Returns the offsets that the clocks have during `span`, in turn.
+pub fn offsets_during(clocks: Zone, span: Span) -> List<Int> {
+  [offset_at(clocks, span.start)]
+    + changes_during(clocks, span).map(change => offset_at(clocks, change))
 }
