@@ -168,6 +168,36 @@ test "a pass during which the clocks go back has each time in its own zone" {
   expect screen(state, right.repeat(4)).contains("Owl is up 01:53:51 BST–01:06:11 GMT,")
 }
 
+// Selects the pass in the repeated hour, with the satellite at this phase.
+fn repeated_hour(phase: Str) -> App {
+  var state = App(month_of(london_file.replace("phase=300", "phase={phase}"), "2027-10-30"))
+  while state.arc() is some(pass) and pass.span.start < at("2027-10-31T00:00:00Z") {
+    state.move_pass(:later)
+  }
+
+  state
+}
+
+test "every time of a pass during which the clocks go back names its zone" {
+  state = repeated_hour("300")
+  for text in [screen(state, ""), screen(state, "\r")] {
+    expect text.contains("\nHigh is up 01:32:41 BST–01:13:34 GMT, and")
+    expect text.contains("\nVisible for 14m 9s: 01:51:28 BST–01:05:37 GMT\n")
+  }
+
+  opened = screen(state, "\r")
+  expect opened.contains("appears 01:51:28 BST") and opened.contains("vanishes 01:05:37 GMT")
+  expect opened.lines()[17..22].map(line => line[2..14]).join(", ")
+    == "01:32:41 BST, 01:40:30 BST, 01:51:28 BST, 01:05:37 GMT, 01:13:34 GMT"
+}
+
+test "every time of a pass in the repeated hour names its zone" {
+  text = screen(repeated_hour("200"), each("", "\r"))
+  expect text.contains("\nHigh is up 01:17:18 GMT–01:57:48 GMT, and")
+  expect text.contains("\nVisible for 16m 6s: 01:33:20 GMT–01:49:26 GMT\n")
+  expect screen(repeated_hour("330"), "").contains(": 01:38:55 BST–01:52:32 BST\n")
+}
+
 // A satellite as far away as the Moon, over London.
 const far_file = """
   location 51.5 0
