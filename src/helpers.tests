@@ -114,6 +114,23 @@ pub fn moved(location: Str, zone_name: Str) -> Text {
   backyard_file.replace("40.015 -105.270", location).replace("America/Denver", zone_name)
 }
 
+// Returns the seconds that a mark such as -1h30m says to add. No mark says to add nothing.
+pub fn read_amount(mark: Str) -> Int {
+  var total = 0, number = 0
+  for letter in mark.trim_chars(ascii_set("+-")).bytes {
+    if letter.to_digit(10) is some(digit) {
+      number = 10 * number + digit
+    } else {
+      unit = "hms".find(letter) else panic("{mark} isn't an amount")
+      (total, number) = (total + number * [3600, 60, 1][unit], 0)
+    }
+  }
+
+  expect number == 0 and (total == 0) == mark.is_empty()
+  expect mark.is_empty() or mark[0] is '+' | '-'
+  if mark.starts_with("-") { -total } else { total }
+}
+
 // Whether a terminal that has just these colors can tell the two apart.
 pub fn look_different(one: Color, other: Color, support: ColorSupport) -> Bool {
   sent =

@@ -1,5 +1,5 @@
 import random
-import ./helpers { Watched, backyard_file, month_of, moved, watch }
+import ./helpers { Watched, backyard_file, month_of, moved, read_amount, watch }
 import ./sky { Sight }
 
 // The spec's rule, asked of every second, with no search for passes and no list of them.
@@ -179,23 +179,6 @@ test "each mark on the ruler is whole and is in the column of its time, even as 
 
 // Returns the column at which the strip begins, as the line under the ruler does.
 fn left_edge(frame: Frame) -> Int { frame.text().lines()[1].skip(0, " ") }
-
-// Returns the seconds that a mark such as -1h30m says to add. No mark says to add nothing.
-fn read_amount(mark: Str) -> Int {
-  var total = 0, number = 0
-  for letter in mark.trim_chars(ascii_set("+-")).bytes {
-    if letter.to_digit(10) is some(digit) {
-      number = 10 * number + digit
-    } else {
-      unit = "hms".find(letter) else panic("{mark} isn't an amount")
-      (total, number) = (total + number * [3600, 60, 1][unit], 0)
-    }
-  }
-
-  expect number == 0 and (total == 0) == mark.is_empty()
-  expect mark.is_empty() or mark[0] is '+' | '-'
-  if mark.starts_with("-") { -total } else { total }
-}
 
 // Returns the time that the yard's clocks show, in seconds from midnight.
 fn on_clock(home: Yard, second: Int) -> Int {
