@@ -2,7 +2,7 @@
 
 ## Open questions
 - **Should the strip scroll sideways?** Zooming centers on the middle of the pass, and the closest view is 20 minutes wide. So a longer pass's visible part can be off the screen, though its arc is whole. The alternative is keys that pan.
-- **Should a time in the repeated hour name its zone?** It names none unless it's a rise or a set.
+- **Does a clock change count for every night of a pass that lasts for days?** Such a pass is described a night at a time, so only the nights with a change or a repeated time name their zones. The alternative is zones all month for a satellite that never sets.
 - **Is a blank wait at the start acceptable?** It's under a tenth of a second for three satellites, and about 5 seconds for 200. The alternative is a line that shows progress.
 
 ## Rules that must always hold
@@ -13,6 +13,7 @@
 5. However far I zoom out, the strip never hides a visible second, and never shows one that isn't there.
 6. A mistake in my yard's file is pointed out, and never guessed at.
 7. A row with no mark can be read straight off the ruler, and a row with an amount can be once I add it.
+8. Each time given for a pass can mean only one second.
 
 ## Other rules
 - Skyline heights are angles, in degrees above the horizon.
@@ -33,7 +34,9 @@
 - If several things hide a satellite, the skyline counts first, then the shadow, and then twilight.
 - A column takes the best sight of any satellite at any second in it.
 - The time at which a satellite fades or sets is the first second without it.
-- If the clocks change during a pass, its rise and its set each name their own zone. Other times name none.
+- If the clocks change during a pass, or any of its times is one that they show twice, each of its times names its own zone, and its visible times can take three lines. Otherwise only its set names one, and its rise too if the zone was renamed in between.
+- When the clocks go forward, noon to noon has an hour's times at both of its ends. Those count as shown twice, unless they name their weekday.
+- If a zone has the same name on both sides of a change, its offset is given instead, as in `UTC+4h`.
 - On the arc, each column of the skyline is as high as the highest thing in it. So the edge of a visible part can be drawn over a roof.
 - A label with no room on the arc is left out. Its moment is still in the list below.
 - Esc followed at once by another key is two keys, so Alt and a letter counts as Esc and that letter.

@@ -1,10 +1,15 @@
 // One pass, as it's shown for one night.
+import zone { Zone }
 import ./changes { Change }
 import ./clock { Span }
 import ./month { Flyover, Month, Night }
 import ./passes { Stretch }
 import ./sky { Track }
 import ./yard { Yard }
+import ./zones
+
+// What follows each of a pass's times. An offset from UTC stands in for a name that wouldn't help.
+pub type ZoneLabel = nothing | name | offset
 
 pub type Arc {
   pub readonly name: Text,
@@ -13,6 +18,7 @@ pub type Arc {
   pub readonly is_whole: Bool,
   // It has a time that's before or after the night it's shown for.
   pub readonly leaves_night: Bool,
+  pub readonly zone_label: ZoneLabel,
   pub readonly stretches: List<Stretch>,
   pub readonly changes: List<Change>,
   pub readonly peak: Int,  // The second at which it's highest.
@@ -34,16 +40,49 @@ pub fn Arc.new(forecast: Month, night: Night, index: Size) -> Arc {
   track = forecast.yard.track(flyover.satellite)
   is_whole = pass.span.size() <= clock.day
   span = if is_whole { pass.span } else { pass.span.cut_to(night.span) }
+  leaves_night = is_whole and not (night.span.has(span.start) and night.span.has(span.end))
+  stretches = pass.stretches_in(span)
+  moments = changes.during(pass).filter(change => is_whole or night.span.has(change.second))
+  times = given_times(moments, stretches)
   Arc {
     name: forecast.yard.satellites[flyover.satellite].name,
     track,
     span,
     is_whole,
-    leaves_night: is_whole and not (night.span.has(span.start) and night.span.has(span.end)),
-    stretches: pass.stretches_in(span),
-    changes: changes.during(pass).filter(change => is_whole or night.span.has(change.second)),
+    leaves_night,
+    zone_label: choose_zone_label(forecast.yard.zone, span, times, night.span, leaves_night),
+    stretches,
+    changes: moments,
     peak: find_peak(track, span),
   }
+}
+
+// Where the night cuts a pass, a visible part can begin or end with no change.
+fn given_times(moments: [Change], stretches: [Stretch]) -> List<Int> {
+  var times = moments.map(change => change.second)
+  for stretch in stretches {
+    if stretch.sight == :visible { times.extend([stretch.span.start, stretch.span.end]) }
+  }
+
+  times
+}
+
+fn choose_zone_label(
+  clocks: Zone,
+  span: Span,
+  times: [Int],
+  night: Span,
+  has_weekdays: Bool,
+) -> ZoneLabel {
+  // The set is the first second after the span.
+  do_clocks_change = not zones.changes_during(clocks, Span { ..span, end: span.end + 1 }).is_empty()
+  is_doubtful = times.any(second => {
+    zones.is_repeated(clocks, second)
+      or (not has_weekdays and zones.is_repeated_in(clocks, second, night))
+  })
+
+  if not do_clocks_change and not is_doubtful { return :nothing }
+  if zones.has_distinct_names(clocks, span) { :name } else { :offset }
 }
 
 // The arc has this pass's satellite and times. The night only cuts a pass of more than a day.
@@ -76,7 +115,12 @@ pub spec fn Arc.shows(self, flyover: Flyover, home: Yard, night: Night) -> Bool 
 
 // A time with no day would be taken for one of the night that's selected.
 pub fn Arc.time(self, home: Yard, second: Int) -> Text {
-  home.format(if @leaves_night { "%a %H:%M:%S" } else { "%H:%M:%S" }, second)
+  time = home.format(if @leaves_night { "%a %H:%M:%S" } else { "%H:%M:%S" }, second)
+  match @zone_label {
+    :nothing => time
+    :name => time + home.format(" %Z", second)
+    :offset => "{time} UTC{zones.signed(zones.offset_at(home.zone, second))}"
+  }
 }
 
 pub fn Arc.visible_spans(self) -> List<Span> {

@@ -1,7 +1,7 @@
 // The strip's rows line up by the Sun, so a clock change puts some of them off the ruler. A mark
 // between a row's date and its strip says by how much.
 import zone { Zone }
-import ./clock { Span, day, hour, minute }
+import ./clock { Span, day }
 import ./zones
 
 // `add` has the seconds to add to the ruler. With 0, the row has no mark.
@@ -48,16 +48,10 @@ fn amount_at(clocks: Zone, second: Int, days: Int) -> Int {
 fn within_half_a_day(seconds: Int) -> Int { (seconds + day / 2).floor_mod(day) - day / 2 }
 
 pub fn RowMark.label(self) -> Text {
-  :add(amount) = self else return "*"
-  if amount == 0 { return "" }
-
-  size = amount.abs()
-  var label = if amount > 0 { "+" } else { "-" }
-  for (count, unit) in [(size / hour, "h"), (size % hour / minute, "m"), (size % minute, "s")] {
-    if count > 0 { label.add("{count}{unit}") }
+  match self {
+    :add(amount) => zones.signed(amount)
+    :varies => "*"
   }
-
-  label
 }
 
 // Returns the columns that any mark of a row within `span` fits in, with a space after it.
@@ -66,7 +60,7 @@ pub fn width(clocks: Zone, span: Span) -> Int {
   var widest = 0
   for on_ruler in offsets {
     for in_row in offsets {
-      widest = max(widest, RowMark.add(within_half_a_day(in_row - on_ruler)).label().size)
+      widest = max(widest, zones.signed(within_half_a_day(in_row - on_ruler)).size)
     }
   }
 

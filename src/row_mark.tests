@@ -1,4 +1,5 @@
 import tzdata
+import ./clock { hour }
 import ./helpers { at }
 
 test "an amount is written in the units that it has" {

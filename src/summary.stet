@@ -47,19 +47,26 @@ pub fn change_line(change: Change, pass: Arc, home: Yard) -> Text {
 
   // A satellite that has just set is a hair below the horizon, which mustn't print as -0°.
   height = max(point.elevation, 0.0).to_fixed(0).pad_start(2)
-  "{pass.time(home, change.second)}  {direction} {height}°  {change.description()}"
+
+  // A zone's names can differ in length, as CEST and CET do.
+  width = pass.changes.map(other => pass.time(home, other.second).size).max() else 0
+  "{pass.time(home, change.second).pad_end(width)}  {direction} {height}°  {change.description()}"
 }
 
 fn listed(spans: [Span], pass: Arc, home: Yard) -> Text {
   spans.map(span => "{pass.time(home, span.start)}–{pass.time(home, span.end)}").join(", ")
 }
 
-// If the clocks change during the pass, its start needs its own zone.
+// Unless each time names its zone, the set does, and so does the rise if the zone was then renamed.
 fn zoned_times(pass: Arc, home: Yard) -> Text {
   claim result.starts_with(pass.time(home, pass.span.start))
   claim result.contains("–{pass.time(home, pass.span.end)}")
 
   span = pass.span
+  if pass.zone_label is not :nothing {
+    return "{pass.time(home, span.start)}–{pass.time(home, span.end)}"
+  }
+
   (start_zone, end_zone) = (home.format(" %Z", span.start), home.format(" %Z", span.end))
   own_zone = if start_zone == end_zone { "" } else { start_zone }
   "{pass.time(home, span.start)}{own_zone}–{pass.time(home, span.end)}{end_zone}"

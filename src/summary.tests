@@ -1,7 +1,7 @@
 // Reads a pass's times back as someone with the yard's clocks would, around clock changes.
 import time
 import ./app { App }
-import ./clock { day, hour }
+import ./clock { day }
 import ./helpers { month_of, read_amount }
 
 const weekdays = ["Mon", "Tue", "Wed", "Thu", "Fri", "Sat", "Sun"]
@@ -35,9 +35,13 @@ fn find_times(text: Str) -> List<Written> {
 fn Written.meanings(self, home: Yard, night: Span) -> List<Int> {
   in_day = (time.parse("1970-01-01T{@time}Z") else panic("{@time} isn't a time")).seconds()
   var seconds = Set<Int>()
-  for probe in night.start - 2 * day..night.end + 2 * day by 6 * hour {
-    offset = home.zone.offset_at(Moment.from_seconds(probe))
-    second = probe + (in_day - offset.seconds - probe).floor_mod(day)
+  offsets = [night.start - 2 * day, night.end + 2 * day].map(
+    second => home.zone.offset_at(Moment.from_seconds(second)).seconds
+  )
+  midnight = night.start - night.start.floor_mod(day)
+  for second in [-2, -1, 0, 1, 2, 3].flat_map(
+    days => offsets.map(offset => midnight + days * day + in_day - offset)
+  ) {
     is_right_day = if @weekday is some(name) {
       home.format("%a", second) == name
     } else {

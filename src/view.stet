@@ -14,6 +14,9 @@ import ./yard { Yard }
 // The list of a pass's changes scrolls if it's longer than this.
 const max_change_rows = 8
 
+// A pass can have any number of visible parts, which mustn't crowd out the strip or the arc.
+const max_visibility_rows = 3
+
 pub fn show(edit state: App) {
   selected = state.arc()
   if state.is_arc_open and selected is some(pass) {
@@ -88,7 +91,14 @@ fn show_changes(pass: Arc, home: Yard, marked: Size, rows: Size) -> Size {
 fn show_summary(pass: Arc, home: Yard) {
   ui.label(summary.overview(pass, home))
   style = if pass.visible_spans().is_empty() { palette.faint } else { palette.ink(:visible) }
-  ui.label(summary.visibility(pass, home), style)
+  text = summary.visibility(pass, home)
+
+  // With their zones the times take more room, and cutting the line could part one from its zone.
+  if pass.zone_label is :nothing {
+    ui.label(text, style)
+  } else {
+    ui.column(height: :at_most(max_visibility_rows), () => ui.text(text, style))
+  }
 }
 
 // The note shares the separator's row, so that no night scrolls away to make room for it.

@@ -168,18 +168,17 @@ test "a pass during which the clocks go back has each time in its own zone" {
   expect screen(state, right.repeat(4)).contains("Owl is up 01:53:51 BST–01:06:11 GMT,")
 }
 
-// Selects the pass in the repeated hour, with the satellite at this phase.
-fn repeated_hour(phase: Str) -> App {
-  var state = App(month_of(london_file.replace("phase=300", "phase={phase}"), "2027-10-30"))
-  while state.arc() is some(pass) and pass.span.start < at("2027-10-31T00:00:00Z") {
-    state.move_pass(:later)
-  }
-
+// Selects the first pass that rises after `earliest`, in the night of `date`.
+fn pass_after(earliest: Str, file: Str, date: Str) -> App {
+  var state = App(month_of(file, date))
+  while state.arc() is some(pass) and pass.span.start < at(earliest) { state.move_pass(:later) }
   state
 }
 
+fn repeated_hour(file: Str) -> App { pass_after("2027-10-31T00:00:00Z", file, "2027-10-30") }
+
 test "every time of a pass during which the clocks go back names its zone" {
-  state = repeated_hour("300")
+  state = repeated_hour(london_file)
   for text in [screen(state, ""), screen(state, "\r")] {
     expect text.contains("\nHigh is up 01:32:41 BST–01:13:34 GMT, and")
     expect text.contains("\nVisible for 14m 9s: 01:51:28 BST–01:05:37 GMT\n")
@@ -187,15 +186,34 @@ test "every time of a pass during which the clocks go back names its zone" {
 
   opened = screen(state, "\r")
   expect opened.contains("appears 01:51:28 BST") and opened.contains("vanishes 01:05:37 GMT")
-  expect opened.lines()[17..22].map(line => line[2..14]).join(", ")
+  expect opened.lines()[18..23].map(line => line[2..14]).join(", ")
     == "01:32:41 BST, 01:40:30 BST, 01:51:28 BST, 01:05:37 GMT, 01:13:34 GMT"
 }
 
 test "every time of a pass in the repeated hour names its zone" {
-  text = screen(repeated_hour("200"), each("", "\r"))
+  text = screen(repeated_hour(london_file.replace("phase=300", "phase=200")), each("", "\r"))
   expect text.contains("\nHigh is up 01:17:18 GMT–01:57:48 GMT, and")
   expect text.contains("\nVisible for 16m 6s: 01:33:20 GMT–01:49:26 GMT\n")
-  expect screen(repeated_hour("330"), "").contains(": 01:38:55 BST–01:52:32 BST\n")
+  expect screen(repeated_hour(london_file.replace("phase=300", "phase=330")), "")
+    .contains(": 01:38:55 BST–01:52:32 BST\n")
+}
+
+test "a zone that keeps its name as the clocks go back is given as an offset" {
+  file =
+    london_file.replace("Europe/London", "Europe/Moscow").replace("2027-10-31T00", "2014-10-25T21")
+  state = pass_after("2014-10-25T21:00:00Z", file.replace("-0.1", "39.6"), "2014-10-25")
+  expect screen(state, "").contains("High is up 01:30:28 UTC+4h–01:11:35 UTC+3h, and")
+}
+
+test "the list's columns line up though the zone's names differ in length" {
+  text = screen(repeated_hour(london_file.replace("London", "Paris")), "\r")
+  expect text.contains("\n  02:51:28 CEST  NW ") and text.contains("\n  02:05:37 CET   NE ")
+}
+
+test "visible times that outgrow their line keep their zones" {
+  poles = ["0 20", "300 20", "310 90", "320 20", "340 20", "350 90"].join("\nskyline ")
+  text = screen(repeated_hour(london_file.replace("N 20", poles)), each("", "\r"))
+  expect text.contains(", 01:52:25 BST–01:55:06 BST,\n01:56:14 BST–01:05:37 GMT\n")
 }
 
 // A satellite as far away as the Moon, over London.
