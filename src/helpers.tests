@@ -105,6 +105,10 @@ pub const midnight_file = """
 // The same yard, under a geostationary satellite.
 pub const parked_file = midnight_file.replace("altitude=500", "altitude=35788")
 
+// The example's yard, under a satellite whose passes last some 40 minutes.
+pub const high_file = backyard_file.cut_text("satellite ISS").0
+  + "satellite High altitude=3000 inclination=60 node=0 phase=0 epoch=2027-01-01T00:00:00Z"
+
 pub fn month_of(file: Str, first: Str) -> Month {
   Month(yard.parse(file), time.Date.parse(first) else panic("not a date: {first}"))
 }

@@ -5,7 +5,7 @@ import time
 import ./clock { Span, day, hour }
 import ./compass
 import ./helpers {
-  at, backyard_file, look_different, midnight_file, month_of, moved, parked_file, watch,
+  at, backyard_file, high_file, look_different, midnight_file, month_of, moved, parked_file, watch,
 }
 
 const up = "\x1b[A"
@@ -133,6 +133,19 @@ test "zooming in widens a pass, which runs unbroken through midnight" {
   expect lines[3].trim_prefix("▸ Sat 20 Mar").trim()
     == "▁".repeat(11) + "▃".repeat(19) + "▁".repeat(12)
   expect lines[1].char_list()[46..52] == "▏00:00".char_list()
+}
+
+test "zooming in on a long pass keeps the part that can be seen" {
+  var state = pass_after("2027-01-10T23:00:00-07:00", high_file, "2027-01-10")
+  expect screen(state, "").contains("High is up 23:29:54–00:11:01 MST")
+  expect screen(state, "").contains("Visible for 2m 32s: 23:34:24–23:36:56")
+
+  // The hour holds the whole pass, and the 20 minutes don't.
+  for _ in 0..2 { state.zoom_in() }
+  expect state.axis(0, 60).span().middle() == at("2027-01-10T23:50:27-07:00")
+  state.zoom_in()
+  expect state.axis(0, 60).span().middle() == at("2027-01-10T23:35:40-07:00")
+  expect screen(state, "v").lines()[3].trim_prefix("▸ Sun 10 Jan").trim() == "▇".repeat(9)
 }
 
 test "zooming out undoes zooming in, and stops at the whole night" {
