@@ -78,7 +78,22 @@ pub fn App.axis(self, night_index: Size, columns: Size) -> Axis {
     result.cell(0).start <= hours.start and hours.end <= result.cell(columns - 1).end
   }
 
+  // If the selected pass can be seen in its night, some of that is in view at any zoom.
+  claim if night_index == @night_index
+      and @selected is some(index)
+      and @night().sun_down is some(hours)
+      and any second in hours.start..hours.end { @is_seen_at(index, second) } {
+    any second in hours.start..hours.end {
+      @is_seen_at(index, second) and result.start <= second < result.start + columns * result.step
+    }
+  }
+
   Axis.covering(@shown_span(@month.nights[night_index]), columns)
+}
+
+spec fn App.is_seen_at(self, index: Size, second: Int) -> Bool {
+  flyover = @month.flyovers[index]
+  flyover.pass.span.has(second) and @month.yard.track(flyover.satellite).can_be_seen(second)
 }
 
 fn App.shown_span(self, night: Night) -> Span {
