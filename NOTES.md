@@ -1,7 +1,6 @@
 # Notes
 
 ## Open questions
-- **Should the strip scroll sideways?** Zooming centers on the middle of the pass, and the closest view is 20 minutes wide. So a longer pass's visible part can be off the screen, though its arc is whole. The alternative is keys that pan.
 - **Does a clock change count for every night of a pass that lasts for days?** Such a pass is described a night at a time, so only the nights with a change or a repeated time name their zones. The alternative is zones all month for a satellite that never sets.
 - **Is a blank wait at the start acceptable?** It's under a tenth of a second for three satellites, and about 5 seconds for 200. The alternative is a line that shows progress.
 
@@ -14,6 +13,7 @@
 6. A mistake in my yard's file is pointed out, and never guessed at.
 7. A row with no mark can be read straight off the ruler, and a row with an amount can be once I add it.
 8. Each time given for a pass can mean only one second.
+9. At any zoom, a selected pass that can be seen that night has some of its visible part on the screen.
 
 ## Other rules
 - Skyline heights are angles, in degrees above the horizon.
@@ -31,6 +31,7 @@
 - On the night of a clock change, the ruler has a label at the change, and one before it. A label that's in the way is left out.
 - A mark leaves out whole days, so a zone that only skips or repeats a date has none. An odd amount is given in full, as in `+44m30s`.
 - A month with a clock change keeps room for its widest mark, whether or not one is showing.
+- A zoomed view is centered on the middle of the selected pass's time in the night's hours. But if the pass is longer than the view and can be seen that night, it's centered on the longest visible part in that night, or the earliest on a tie. No key pans.
 - If several things hide a satellite, the skyline counts first, then the shadow, and then twilight.
 - A column takes the best sight of any satellite at any second in it.
 - The time at which a satellite fades or sets is the first second without it.

@@ -100,8 +100,33 @@ fn App.shown_span(self, night: Night) -> Span {
   whole = @month.night_hours().shifted(night.span.start)
   seconds = @zoom.seconds else return whole
   reach = min(seconds, whole.size()) / 2
-  center = if @selected is some(index) { @time_of(index, @night()) } else { @time_of_night }
+  center = if @selected is some(index) { @center_of(index, 2 * reach) } else { @time_of_night }
   Span { start: center - reach, end: center + reach }.shifted(night.span.start)
+}
+
+// Returns where a view of `width` seconds is centered, in seconds from the selected night's start.
+fn App.center_of(self, flyover: Size, width: Int) -> Int {
+  proved require flyover < @month.flyovers.size
+
+  claim if @night().sun_down is some(hours)
+      and width >= 2
+      and width % 2 == 0
+      and any second in hours.start..hours.end { @is_seen_at(flyover, second) } {
+    any second in hours.start..hours.end {
+      @is_seen_at(flyover, second)
+        and -width / 2 <= second - @night().span.start - result < width / 2
+    }
+  }
+
+  (pass, night) = (@month.flyovers[flyover].pass, @night())
+  if pass.span.size() > width
+      and night.sun_down is some(hours)
+      and pass.longest_visible(hours) is some(part) {
+    prove @is_seen_at(flyover, part.middle())
+    return part.middle() - night.span.start
+  }
+
+  @time_of(flyover, night)
 }
 
 // Returns a span that holds every row, whatever is selected and at any zoom. A view that's centered

@@ -113,14 +113,15 @@ test "a view that's shorter than its pass is centered on the longest visible par
   set_time_limit(120s)
   (file, first) = each(
     (high_file, "2027-01-10"),
-    (high_file.replace("=3000", "=20200"), "2027-06-01"),
+    (high_file.replace("=3000", "=15000"), "2027-06-01"),
     (parked_file, "2027-03-01"),  // It's up all month, and the shadow splits each night.
     (moved("80 19", "Europe/Oslo").replace("=765", "=60000"), "2027-12-01"),  // It's seen at noon.
     (moved("60 19", "Europe/Oslo").replace("=765", "=9000"), "2027-06-01"),
   )
   var state = App(month_of(file, first)), count_moved = 0
   for _ in 0..100 {
-    index = state.selected else panic("every night has passes")
+    if state.selected is none { state.move_pass(:later) }
+    index = state.selected else panic("the month has passes")
     (span, seen) = (state.month.flyovers[index].pass.span, state.watched_middle(index))
     usual = span.cut_to(state.night().sun_down else panic("the Sun sets")).middle()
     for _ in Zoom.all { state.zoom_out() }

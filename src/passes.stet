@@ -67,6 +67,31 @@ pub fn Pass.stretches_in(self, part: Span) -> List<Stretch> {
   inside.map(stretch => Stretch { ..stretch, span: stretch.span.cut_to(part) })
 }
 
+// Returns the longest of its visible parts once they're cut to `hours`, and the earliest on a tie.
+pub fn Pass.longest_visible(self, hours: Span) -> Span? {
+  claim if result is some(part) {
+    hours.start <= part.start < part.end <= hours.end
+      and @span.start <= part.start
+      and part.end <= @span.end
+  }
+
+  claim every track: Track {
+    if @is_true_to(track) {
+      if result is some(part) {
+        every second in part.start..part.end { track.sight(second) == :visible }
+      } else {
+        every second in hours.start..hours.end {
+          not @span.has(second) or track.sight(second) != :visible
+        }
+      }
+    }
+  }
+
+  proof stretches_fill(self, @stretches.size)
+  seen = @stretches.filter(stretch => stretch.sight == :visible and stretch.span.overlaps(hours))
+  seen.map(stretch => stretch.span.cut_to(hours)).max_by(part => part.size())
+}
+
 // The first `count` stretches fill the pass from its start.
 pub proof fn stretches_fill(pass: Pass, count: Int) {
   require 1 <= count <= pass.stretches.size

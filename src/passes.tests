@@ -39,3 +39,15 @@ test "the search agrees with looking at every second" (given: AnyTrack, start: S
 
   for offset, sight in recorded { expect track.sight(start + offset) == sight }
 }
+
+test "of two visible parts that are as long within the hours, the earlier is the longest" {
+  parts: List<(Int, Int, Sight)> = [(0, 30, :visible), (30, 90, :blocked), (90, 110, :visible)]
+  pass = Pass {
+    span: Span { start: 0, end: 110 },
+    stretches: parts.map(((start, end, sight)) => Stretch { span: Span { start, end }, sight }),
+  }
+
+  expect pass.longest_visible(Span { start: 10, end: 200 }) == Span { start: 10, end: 30 }
+  expect pass.longest_visible(Span { start: 11, end: 200 }) == Span { start: 90, end: 110 }
+  expect pass.longest_visible(Span { start: 30, end: 90 }) is none
+}
