@@ -33,20 +33,32 @@ pub fn Driver.press(edit self, keys: Str) {
   terminal.add(keys.bytes)
 }
 
+pub fn Driver.text(self) -> Text { @screen.frame(0).text() }
+
+// Plays the next piece of output. Returns false if there's none within `patience`.
+pub fn Driver.read(edit self, patience: Duration = 10s) -> Bool {
+  terminal = Exec.stream(@child, :input) else panic("it has no terminal")
+  output = tasks.limit_waits(patience, () => terminal.next()) catch _ { none }
+  _ = @screen.push(output else return false)
+  true
+}
+
 // Panics if the program goes quiet for `patience` before it shows `text`.
 pub fn Driver.wait_for(edit self, text: Str, patience: Duration = 10s) {
-  terminal = Exec.stream(@child, :input) else panic("it has no terminal")
-  while not @screen.frame(0).text().contains(text) {
-    output = tasks.limit_waits(patience, () => terminal.next()) catch _ { none }
-    _ = @screen.push(output else panic("it didn't show {text}, but {@screen.frame(0).text()}"))
+  while not @text().contains(text) {
+    if not @read(patience) { panic("it didn't show {text}, but {@text()}") }
   }
 }
 
-pub fn Driver.quit(take self) {
-  @press("q")
+// Ends the program with `keys`, and checks that it leaves nothing on the terminal.
+pub fn Driver.quit(take self, keys: Str = "q", exit_code: Int = 0) {
+  @press(keys)
 
   // Read to the end, since it can't end while the terminal's buffer is full.
-  terminal = Exec.stream(@child, :input) else panic("it has no terminal")
-  while tasks.limit_waits(10s, () => terminal.next()) is not none {}
-  if not exec.wait_for_end(@child) is :exited(0) { panic("it didn't end cleanly") }
+  while @read() {}
+  if not (exec.wait_for_end(@child) is :exited(code) and code == exit_code) {
+    panic("it didn't exit with {exit_code}")
+  }
+
+  if not @text().is_blank() { panic("it left {@text()}") }
 }
