@@ -36,11 +36,16 @@ fn is_prompt(file: Str) -> Bool {
 }
 
 fn main() {
-  // The other scripts run alongside, and can hold up any one try.
-  file = yard_file(400)
-  if not (is_prompt(file) or is_prompt(file) or is_prompt(file)) { panic("it wasn't prompt") }
+  // A far satellite is up so much that its search is long, and the screen can't wait for its end.
+  for altitude in [400, 35_788, 1_500_000] {
+    // The other scripts run alongside, and can hold up any one try.
+    file = yard_file(altitude)
+    if not (is_prompt(file) or is_prompt(file) or is_prompt(file)) {
+      panic("it wasn't prompt at {altitude} km")
+    }
+  }
 
-  var program = Driver(file, "2027-03-01")
+  var program = Driver(yard_file(400), "2027-03-01")
   program.wait_for(count_end)
   program.wait_for("q quit", patience: 60s)
   if program.text().contains("satellites") { panic("the line stayed: {program.text()}") }
