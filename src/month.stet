@@ -1,10 +1,12 @@
 // A month of nights, with the passes of each. It's worked out once, and then only read.
 import cores
+import tasks
 import time { Date, TimeOfDay }
 import zone { LocalTime }
 import ./clock { Span }
 import ./passes { Pass }
-import ./sky { Sky }
+import ./progress { Progress }
+import ./sky { Sky, Track }
 import ./yard { Yard }
 
 pub const night_count = 31
@@ -21,6 +23,9 @@ pub data Night {
   sun_down: Span?,       // From just before sunset to just after sunrise, if the Sun sets.
   flyovers: List<Size>,  // The positions in `Month.flyovers` of those that overlap `sun_down`.
 }
+
+// The search's task was canceled.
+pub data Canceled {}
 
 // A pass, with its satellite's position in the yard's list.
 pub data Flyover { satellite: Size, pass: Pass }
@@ -102,7 +107,7 @@ pub spec fn Night.lists_each_once(self, all: [Flyover]) -> Bool {
 }
 
 pub fn Month.new(take home: Yard, first: FirstNight) -> Month {
-  claim identical(result.yard, home)
+  claim if succeeds { identical(result.yard, home) }
 
   start = solar_noon(home, first)
 
@@ -180,13 +185,39 @@ pub fn tonight(home: Yard, now: Int) -> Date {
 }
 
 fn find_flyovers(home: Yard, window: Span) -> List<Flyover> {
-  claim every flyover in result { flyover.is_true_to(home, window) }
-  claim misses_none(result, home, window)
-  claim repeats_none(result)
-  claim is_in_order(result)
+  claim if succeeds {
+    every flyover in result { flyover.is_true_to(home, window) }
+  }
+
+  claim if succeeds { misses_none(result, home, window) }
+  claim if succeeds { repeats_none(result) }
+  claim if succeeds { is_in_order(result) }
 
   tracks = List.filled_by(home.satellites.size, satellite => home.track(satellite))
-  merge(cores.map(tracks, track => passes.find(track, window)))
+  found = tasks.map(tracks, max_tasks: cores.count(), track => search(track, window))
+  prove every satellite, list in found { are_all_passes(list, tracks[satellite], window) }
+  merge(found)
+}
+
+// Unlike `cores.map`, this leaves the main core free for the screen, and stops at once if canceled.
+fn search(track: Track, window: Span) -> List<Pass> {
+  claim if succeeds { are_all_passes(result, track, window) }
+
+  found = cores.compute(() => passes.find(track, window)) else fail Canceled {}
+  Progress.add_one()
+  found
+}
+
+spec fn are_all_passes(found: [Pass], track: Track, window: Span) -> Bool {
+  are_true = every pass in found {
+    pass.is_true_to(track) and pass.is_whole_within(track, window)
+  }
+
+  are_true and passes.are_in_turn(found) and every second in window.start..window.end {
+    if passes.can_leap(track, window) and track.is_up(second) {
+      any pass in found { pass.span.has(second) }
+    }
+  }
 }
 
 // Takes a list of passes for each satellite.

@@ -109,3 +109,13 @@ test "under the midnight sun, tonight changes at noon" {
   expect "{tonight(home, at("2027-06-10T12:00:00+02:00"))}" == "2027-06-09"
   expect "{tonight(home, at("2027-06-10T13:30:00+02:00"))}" == "2027-06-10"
 }
+
+test "each satellite is counted once, in whatever order their searches end" {
+  _ = month_of(backyard_file, "2027-01-06")
+  expect Progress.done() == 3
+}
+
+test "a search that's canceled gives no month" {
+  expect tasks.cancel_when(() => month_of(backyard_file, "2027-01-06"), () => {}) fails Canceled {}
+  expect Progress.done() == 0
+}
