@@ -2,7 +2,6 @@
 
 ## Open questions
 - **Does a clock change count for every night of a pass that lasts for days?** Such a pass is described a night at a time, so only the nights with a change or a repeated time name their zones. The alternative is zones all month for a satellite that never sets.
-- **Is a blank wait at the start acceptable?** It's under a tenth of a second for three satellites, and about 5 seconds for 200. The alternative is a line that shows progress.
 
 ## Rules that must always hold
 1. A satellite is called visible exactly when it's sunlit, above my skyline and in a dark enough sky.
@@ -40,6 +39,7 @@
 - If a zone has the same name on both sides of a change, its offset is given instead, as in `UTC+4h`.
 - On the arc, each column of the skyline is as high as the highest thing in it. So the edge of a visible part can be drawn over a roof.
 - A label with no room on the arc is left out. Its moment is still in the list below.
+- If the month isn't ready within half a second, a line counts the satellites that are done. From then on Ctrl-C or q ends the wait, even if it was typed earlier, and other keys are kept for the strip.
 - Esc followed at once by another key is two keys, so Alt and a letter counts as Esc and that letter.
 - The yard is at sea level. With no skyline lines, its horizon is open.
 - A direction can have two heights, and a third is a mistake. 0 and 360 are one direction, and if both are given, 360 is the wall's west side.

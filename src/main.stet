@@ -10,7 +10,8 @@ import extra/term_ui as ui
 import ./app { App }
 import ./month { FirstNight, Month }
 import ./view
-import ./yard
+import ./waiting
+import ./yard { Yard }
 
 // Shows a month of satellite passes over the yard that FILE describes.
 data Options {
@@ -23,13 +24,25 @@ Options is cli.Cli { file as "FILE", from as "--from DATE" }
 // How long the program has to finish after a signal such as SIGTERM.
 const time_to_stop = 5s
 
-// Takes over the terminal, runs the view until it ends, and then puts the terminal back.
-fn run_on_screen(edit app: App) -> ui.Ending {
+// Works out the month, and runs the view until it ends.
+fn browse(home: Yard, first: FirstNight) -> ui.Ending {
   options = ui.Options { uses_alt: false }  // Else Esc and a quick second key would be read as one.
+  (forecast, typed) = match waiting.run(home.satellites.size, options, () => Month(home, first)) {
+    :ready(value, keys) => (value, keys)
+    :ended(ending) => return ending
+  }
+
+  var app = App(forecast)
+  if not typed.is_empty() { view.replay(edit app, typed, ScreenIo.size()) }
+  ui.run(edit app, options, (edit draft, edit provider) => with ui.View = edit provider {
+    view.show(edit draft)
+  })
+}
+
+// Takes over the terminal, and puts it back once the user has finished.
+fn run_on_screen(home: Yard, first: FirstNight) -> ui.Ending {
   (ending, received) = terminal.full_screen(time_to_stop, screen => with ScreenIo = screen.io() {
-    ui.run(edit app, options, (edit draft, edit provider) => with ui.View = edit provider {
-      view.show(edit draft)
-    })
+    browse(home, first)
   })
 
   // If a signal stopped the program, it exits by that signal once main has returned.
@@ -48,8 +61,7 @@ fn main() -> u8 {
   home = yard.parse(text) catch mistake { return report(mistake) }
   first = options.from else month.tonight(home, Clock.now().seconds())
 
-  var app = App(Month(home, first))
-  ending = run_on_screen(edit app) catch e {
+  ending = run_on_screen(home, first) catch e {
     return io.report(1, "passes: can't use the terminal: {e}")
   }
 

@@ -1,6 +1,6 @@
 // What the screen shows, and what each key does.
 import extra/term_ui as ui
-import extra/tui { Run }
+import extra/tui { Event, Run }
 import ./app { App }
 import ./arc { Arc }
 import ./arc_view
@@ -28,6 +28,13 @@ pub fn show(edit state: App) {
   if ui.is_pressed(:left) { state.move_pass(:earlier) }
   if ui.is_pressed(:right) { state.move_pass(:later) }
   if ui.is_pressed(:char('q')) { ui.quit() }
+}
+
+// Acts on keys that were typed before there was a screen for them.
+pub fn replay(edit state: App, typed: [Event], size: (Int, Int)) {
+  var session = ui.Session.new(size)
+  for event in typed { session.send_event(event) }
+  _ = session.render((edit provider) => with ui.View = edit provider { show(edit state) })
 }
 
 fn show_strip(edit state: App, selected: Arc?) {

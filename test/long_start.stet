@@ -47,7 +47,11 @@ fn main() {
 
   var program = Driver(yard_file(400), "2027-03-01")
   program.wait_for(count_end)
-  program.wait_for("q quit", patience: 60s)
+
+  // Keys that are typed during the wait still count.
+  program.press("\x1b[Bv")
+  program.wait_for("v show all  q quit", patience: 60s)
+  program.wait_for("▸ Tue  2 Mar")
   if program.text().contains("satellites") { panic("the line stayed: {program.text()}") }
   program.quit()
 }
