@@ -17,6 +17,10 @@ A full-screen terminal program that shows a month of satellite passes over one y
 | s | show each satellite alone, then all | |
 | q | quit | quit |
 
+The rows line up by the Sun, and the ruler gives the selected night's clock times. Across a clock change, a row is marked with what to add to the ruler, such as `+1h`, or with `*` if that changes along the row. A pass whose times could be misread names the zone of each, as in `01:51:28 BST–01:05:37 GMT`.
+
+Many satellites take some seconds to work out. A line counts them meanwhile, and Ctrl-C or q stops the wait.
+
 ## Your yard
 
     location 40.015 -105.270    # degrees north and east
@@ -39,7 +43,8 @@ Times are worked out to the second for these circular orbits, which drift with t
 - **The strip.** At any zoom and with either filter, a column's color is how one of the shown satellites looks at one of its seconds. No second of the night's hours that the filters let through looks better than its column, so a visible one in those hours is never hidden.†‡ Zoomed out, a row spans all of its night's hours.
 - **A pass's times.** The summary and the arc are given the selected pass's own satellite, rise, set and highest second. Its moments are exactly the seconds at which its look changes, and its visible times exactly those at which it can be seen.† A pass of more than a day is cut to the selected night.
 - **The summary** names that satellite, gives the rise and set of a pass of up to a day, and says "Visible" exactly if the pass can be seen.
-- **Zooming** leaves the selected pass and its times as they were, and no zoom, scroll or filter changes the month's passes.
+- **Zooming** leaves the selected pass and its times as they were, and no zoom, scroll or filter changes the month's passes. If the selected pass can be seen in its night's hours, its row spans one of those seconds at any zoom.‡ That the view is centered on the longest visible part is only tested.
+- **A row's mark.** If a row is given an amount, or no mark, then the ruler's time of day plus that amount is the row's at every second. It's given `*` only if the amount changes. Asking this of the right row and hours, and writing the mark, are only tested.
 
 † Provided that the search's leaps over the time below the horizon are safe, which is only tested.
 
@@ -56,8 +61,12 @@ The proofs are about calls that return. They don't rule out a panic: indexes and
 | A night's hours and its date | The hours against every second of the Sun, from the equator to the pole, and the date against the yard's calendar, in zones that skip or repeat one |
 | Putting the columns on the screen | Every row and color against a look at each second, at each zoom and with each filter, in three yards |
 | Writing out the local times, the visible times and their total, and the highest point, and putting them on the screen | Each pass of three nights against a look at each second, at each zoom, a pass during a clock change, and long passes' times read back from the screen |
+| Which times name their zones | Every time of three nights read back as all that it could mean, around clock changes in eight yards, and the arc's labels by an example |
+| The marks on the screen, and the ruler | Each column's clock time against the ruler's labels and its row's mark, at each zoom, in zones that change by odd amounts or twice in a month |
+| Where a zoom is centered | 500 selections in five yards, against a look at each second |
 | The arc's picture | The path of 100 passes against each second, each column of 200 skylines, and the labels by examples |
 | The colors | Nothing on either screen has the color of its background, on terminals with 16, 256 and all colors |
 | Reading the file | Examples, the ends of each range, generated lines, and skylines written in different orders |
-| The keys, which pass is selected, the ruler and the rest of the wording | Examples, and random keys at random sizes |
+| The keys, which pass is selected, and the rest of the wording | Examples, and random keys at random sizes |
+| The wait at the start | In simulated time, and by test/long_start.stet, which times the built program's line and Ctrl-C with 1,000 satellites |
 | A large file | test/large.stet runs the built program on 200 satellites and 3,600 skyline points. Memory isn't tested |

@@ -68,7 +68,8 @@ pub fn App.arc(self) -> Arc? {
   Arc(@month, @night(), try @selected)
 }
 
-// Returns the columns of a night's row. Zooming in centers them on the selected pass.
+// Returns the columns of a night's row. Zooming in centers them on the selected pass, or on the
+// best of it to watch if it doesn't fit.
 pub fn App.axis(self, night_index: Size, columns: Size) -> Axis {
   require night_index < @month.nights.size, columns >= 1
 
