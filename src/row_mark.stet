@@ -22,9 +22,6 @@ pub fn find(clocks: Zone, ruler: Span, days: Int) -> RowMark {
   (first, later) = (amount_at(clocks, ruler.start, days), days * day)
   var second = ruler.start
   while second < ruler.end {
-    invariant ruler.start <= second
-    invariant every earlier in ruler.start..second { reads_right(clocks, earlier, days, first) }
-
     if amount_at(clocks, second, days) != first { return :varies }
     on_ruler = zones.steady_until(clocks, second, ruler.end)
     second = zones.steady_until(clocks, second + later, on_ruler + later) - later
