@@ -25,11 +25,11 @@
 - Until sunrise, "tonight" is the night that began last evening.
 - Nights divide at the yard's mean solar noon. A pass that's up in two nights, as in a polar winter, is listed under both.
 - If a pass of up to a day is up at that noon, each of its times names its weekday.
-- A pass of more than a day is described a night at a time, from noon to noon.
+- A pass of more than a day is described a night at a time, from noon to noon. A visible time that ends at noon means the noon at the night's end.
 - The rows line up by the Sun, and the ruler gives the selected night's clock times. A row whose times on the screen differ from those is marked with what to add, or with `*` if that changes along the row.
 - On the night of a clock change, the ruler has a label at the change, and one before it. A label that's in the way is left out.
 - A mark leaves out whole days, so a zone that only skips or repeats a date has none. An odd amount is given in full, as in `+44m30s`.
-- A month with a clock change keeps room for its widest mark, whether or not one is showing.
+- A month with a clock change in it, or within about four hours of its first or last night, keeps room for its widest mark, whether or not one is showing.
 - A zoomed view is centered on the middle of the selected pass's time in the night's hours. But if the pass is longer than the view and can be seen that night, it's centered on the longest visible part in that night, or the earliest on a tie. No key pans.
 - If several things hide a satellite, the skyline counts first, then the shadow, and then twilight.
 - A column takes the best sight of any satellite at any second in it.

@@ -44,7 +44,7 @@ Times are worked out to the second for these circular orbits, which drift with t
 - **A pass's times.** The summary and the arc are given the selected pass's own satellite, rise, set and highest second. Its moments are exactly the seconds at which its look changes, and its visible times exactly those at which it can be seen.† A pass of more than a day is cut to the selected night.
 - **The summary** names that satellite, gives the rise and set of a pass of up to a day, and says "Visible" exactly if the pass can be seen.
 - **Zooming** leaves the selected pass and its times as they were, and no zoom, scroll or filter changes the month's passes. If the selected pass can be seen in its night's hours, its row spans one of those seconds at any zoom.‡ That the view is centered on the longest visible part is only tested.
-- **A row's mark.** If a row is given an amount, or no mark, then the ruler's time of day plus that amount is the row's at every second. It's given `*` only if the amount changes. Asking this of the right row and hours, and writing the mark, are only tested.
+- **A row's mark.** If a row is given an amount, or no mark, then the ruler's time of day plus that amount is the row's at every second. It's given `*` only if the amount changes. Looking up the zone's offsets, asking this of the right row and hours, and writing the mark, are only tested.
 
 † Provided that the search's leaps over the time below the horizon are safe, which is only tested.
 

@@ -13,16 +13,20 @@ pub fn find(clocks: Zone, ruler: Span, days: Int) -> RowMark {
     every second in ruler.start..ruler.end { reads_right(clocks, second, days, amount) }
   }
 
+  // With a *, the amount that's right at the start is wrong somewhere.
   claim if result is :varies {
-    any second in ruler.start..ruler.end {
-      amount_at(clocks, second, days) != amount_at(clocks, ruler.start, days)
-    }
+    reads_right(clocks, ruler.start, days, amount_at(clocks, ruler.start, days))
+      and any second in ruler.start..ruler.end {
+        not reads_right(clocks, second, days, amount_at(clocks, ruler.start, days))
+      }
   }
 
   (first, later) = (amount_at(clocks, ruler.start, days), days * day)
   var second = ruler.start
   while second < ruler.end {
     if amount_at(clocks, second, days) != first { return :varies }
+
+    // The amount can't change until the ruler's clocks do, or the row's.
     on_ruler = zones.steady_until(clocks, second, ruler.end)
     second = zones.steady_until(clocks, second + later, on_ruler + later) - later
   }
@@ -30,8 +34,9 @@ pub fn find(clocks: Zone, ruler: Span, days: Int) -> RowMark {
   :add(first)
 }
 
-// The ruler's time of day at `second`, plus `amount`, is the row's time of day in that place.
-spec fn reads_right(clocks: Zone, second: Int, days: Int, amount: Int) -> Bool {
+// The ruler's time of day at `second`, plus `amount`, is the row's time of day in that place. Only
+// the claims use this, to check the code's arithmetic.
+fn reads_right(clocks: Zone, second: Int, days: Int, amount: Int) -> Bool {
   on_ruler = second + zones.offset_at(clocks, second)
   in_row = second + days * 86_400 + zones.offset_at(clocks, second + days * 86_400)
   (on_ruler + amount - in_row).floor_mod(86_400) == 0
