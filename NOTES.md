@@ -1,7 +1,8 @@
 # Notes
 
 ## Open questions
-- **Does a clock change count for every night of a pass that lasts for days?** Such a pass is described a night at a time, so only the nights with a change or a repeated time name their zones. The alternative is zones all month for a satellite that never sets.
+- **Is text with no set after it a mistake in a download?** It's passed over like a title, unless it looks like a set's line. The alternative is to refuse it, which would catch a download that's cut off just after a title, but also one with a comment at its top.
+- **Should an unreadable epoch count in a set that may not be the latest?** It does, for a number that I follow, since nothing says that the set is an older one. The alternative is to use the latest that can be read.
 
 ## Rules that must always hold
 1. A satellite is called visible exactly when it's sunlit, above my skyline and in a dark enough sky.
@@ -13,6 +14,9 @@
 7. A row with no mark can be read straight off the ruler, and a row with an amount can be once I add it.
 8. Each time given for a pass can mean only one second.
 9. At any zoom, a selected pass that can be seen that night has some of its visible part on the screen.
+10. A rough pass's times are never given without the warning, and no other pass gets it.
+11. A followed satellite keeps every rule that a hand-written one does, however strong its drag.
+12. A damaged or unsuitable set is pointed out, and never used.
 
 ## Other rules
 - Skyline heights are angles, in degrees above the horizon.
@@ -25,7 +29,7 @@
 - Until sunrise, "tonight" is the night that began last evening.
 - Nights divide at the yard's mean solar noon. A pass that's up in two nights, as in a polar winter, is listed under both.
 - If a pass of up to a day is up at that noon, each of its times names its weekday.
-- A pass of more than a day is described a night at a time, from noon to noon. A visible time that ends at noon means the noon at the night's end.
+- A pass of more than a day is described a night at a time, from noon to noon, and is judged that way for zones and for roughness too. A visible time that ends at noon means the noon at the night's end.
 - The rows line up by the Sun, and the ruler gives the selected night's clock times. A row whose times on the screen differ from those is marked with what to add, or with `*` if that changes along the row.
 - On the night of a clock change, the ruler has a label at the change, and one before it. A label that's in the way is left out.
 - A mark leaves out whole days, so a zone that only skips or repeats a date has none. An odd amount is given in full, as in `+44m30s`.
@@ -46,4 +50,11 @@
 - Skyline lines can come in any order. But a wall is a mistake if another skyline line is between its two, or if the whole list runs counterclockwise.
 - A skyline name is free text. But it can't start with a number, or have a direction followed by one, since that looks like a second corner. Nor can it start with a unit of length, such as m or ft.
 - An orbit's altitude has to be from 100 to 1,500,000 km.
-- A mistake in the file exits with 1, and one on the command line with 2.
+- A followed satellite's radius is the one at which n × (1 + ¾ J2 (R/a)² (3 cos² i − 1)) is its set's mean motion, and stays fixed. Its phase is the argument of perigee plus the mean anomaly, and is ahead by D × d² turns at d days from the epoch, before or after.
+- A catalog number's letter can be in either case. It isn't turned into digits, so A0001 isn't 100001.
+- In a download, a line that starts with a 1 or a 2 and then a number, or has more than 34 digits, is a set's line, even if it's indented. Any other is a title. Years 57 to 99 are 19xx.
+- Sets that share the latest epoch have to agree in their inclination, node, eccentricity, argument of perigee, mean anomaly, mean motion and D. They may differ in the rest.
+- In a chosen set, the epoch's day has to be in its year, the inclination from 0 to 180, and the other angles from 0 to 360. A figure that isn't used may be blank, but can't have a letter in it.
+- A rough pass's warning gives the whole days, rounded down, at its farthest second. The second at which it sets isn't one of its own.
+- A yard that follows a satellite keeps a column for `~`, and a line for the warning and for what `~` means, whether or not they're showing. On the arc, the warning shares the separator's row.
+- A mistake in the yard's file or a download exits with 1, and one on the command line with 2. The yard's file is named if there's a download too, or if the line has `catalog`.
