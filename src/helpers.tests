@@ -40,6 +40,12 @@ pub type Altitude = Int where 100 <= it <= 1_500_000
 pub type HalfTurn = Int where 0 <= it <= 180
 pub type Turn = Int where -360 <= it <= 360
 
+// The figures that a set may give for drag, in units of their last digit.
+pub type Drag = Int where -500_000 <= it <= 500_000
+
+// The seconds from a set's epoch that a month's search can reach.
+pub type WithinReach = Int where -33 * 86_400 <= it <= 64 * 86_400
+
 // Any second in the years 0 to 9999.
 const first_second = -62_167_219_200
 const last_second = 253_402_300_799
@@ -84,11 +90,11 @@ pub fn AnyTrack.elements(self) -> Elements {
   }
 }
 
-pub fn AnyTrack.track(self) -> Track {
+pub fn AnyTrack.track(self, drag: F64 = 0.0) -> Track {
   slope = Skyline([Corner { azimuth: 0.0, height: 40.0 }, Corner { azimuth: 180.0, height: 0.0 }])
   Track {
     sky: Sky { site: Site(F64(@latitude), F64(@longitude)), skyline: slope, dark_depth: 6.0 },
-    orbit: Orbit(@elements()),
+    orbit: Orbit(Elements { ..@elements(), drag }),
   }
 }
 

@@ -1,5 +1,5 @@
 import ./clock
-import ./helpers { AnyTrack, Second, is_near }
+import ./helpers { AnyTrack, Drag, Second, WithinReach, is_near }
 
 fn circle(altitude: F64, inclination: F64) -> Orbit {
   Orbit(Elements { altitude, inclination, node: 0.0, phase: 0.0, epoch: 0.0 })
@@ -34,7 +34,7 @@ test "at its epoch, the satellite is where the elements put it" {
 test "no satellite beats its speed limit" (given: AnyTrack, second: Second) {
   orbit = Orbit(given.elements())
   moved = orbit.position(second + 1) - orbit.position(second)
-  expect moved.length() <= orbit.speed_limit()
+  expect moved.length() <= orbit.speed_limit(second)
 }
 
 test "rounding doesn't beat the speed limit, thousands of years from the epoch" {
@@ -42,6 +42,28 @@ test "rounding doesn't beat the speed limit, thousands of years from the epoch" 
   orbit = Orbit(Elements { altitude, inclination, node: 0.0, phase: 0.0, epoch: 96_905_189_653.0 })
   start = each(0, helpers.at("0001-01-01T00:00:00Z"), helpers.at("9999-01-01T00:00:00Z"))
   for second in start..start + 1000 {
-    expect (orbit.position(second + 1) - orbit.position(second)).length() <= orbit.speed_limit()
+    expect (orbit.position(second + 1) - orbit.position(second)).length()
+      <= orbit.speed_limit(second)
+  }
+}
+
+test "drag puts the phase ahead by its figure times the days squared, before or after the epoch" {
+  (drag, days, turns) = each((0.005, 5, 0.125), (0.005, -5, 0.125), (-0.001, 20, -0.4))
+  plain = Elements { altitude: 420.0, inclination: 51.6, node: 10.0, phase: 0.0, epoch: 0.0 }
+  dragged = Orbit(Elements { ..plain, drag }).position(days * clock.day)
+  ahead = Orbit(Elements { ..plain, phase: 360.0 * turns }).position(days * clock.day)
+  expect (dragged - ahead).length() < 0.001
+}
+
+test "the speed limit lasts a day, whatever the drag" (
+  given: AnyTrack,
+  drag: Drag,
+  elapsed: WithinReach,
+) {
+  orbit = Orbit(Elements { ..given.elements(), drag: F64(drag) / 1e8 })
+  start = given.epoch + elapsed
+  for second in start..=start + clock.day by clock.hour {
+    expect (orbit.position(second + 1) - orbit.position(second)).length()
+      <= orbit.speed_limit(start)
   }
 }

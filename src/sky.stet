@@ -59,10 +59,11 @@ pub fn Track.sight(self, second: Int) -> Sight? {
 }
 
 // For a satellite that's down, returns a number of seconds that it's sure to stay down, counting
-// this one. That's how long it would take to fly straight up to the horizon at full speed.
+// this one. That's how long it would take to fly straight up to the horizon at full speed. The
+// Earth's spin alone keeps that under eight hours, so the speed limit lasts long enough.
 pub fn Track.seconds_down(self, second: Int) -> Int {
   claim result >= 1
 
-  climb = (-@height(second) / @orbit.speed_limit()).to_int() else panic("an orbit is finite")
+  climb = (-@height(second) / @orbit.speed_limit(second)).to_int() else panic("an orbit is finite")
   max(climb, 1)
 }

@@ -1,6 +1,6 @@
 import random
 import ./clock
-import ./helpers { AnyTrack, Second, at, overhead_at, random_second }
+import ./helpers { AnyTrack, Drag, Second, WithinReach, at, overhead_at, random_second }
 
 fn sight_overhead(when: Str, fence: F64 = 0.0) -> Sight? {
   overhead_at(when, fence).sight(at(when))
@@ -76,4 +76,32 @@ test "no leap skips a rise that's as fast as a rise can be" {
   rooms = [0, clock.day / 2].filter_map(start => room_before_rise(given.track(), start))
   expect rooms.all(room => room >= 0)
   if given.inclination == 180 and given.altitude >= 20_000 { expect rooms.min() is some(0 | 1) }
+}
+
+test "a satellite stays down for as long as it's said to, whatever its drag" (
+  given: AnyTrack,
+  drag: Drag,
+  elapsed: WithinReach,
+) {
+  (track, start) = (given.track(F64(drag) / 1e8), given.epoch + elapsed)
+  if track.is_up(start) { return }
+  expect track.seconds_down(start) < 8 * clock.hour
+  for wait in 0..track.seconds_down(start) { expect track.sight(start + wait) is none }
+}
+
+// Drag can add half the Earth's spin to a far satellite's speed, or turn the satellite around.
+test "no leap skips a rise under the strongest drag, at the epoch or as far from it as can be" {
+  given = AnyTrack {
+    latitude: 0,
+    longitude: 77,
+    altitude: each(100, 20_000, 66_000, 1_500_000),
+    inclination: each(0, 180),
+    node: 0,
+    phase: 0,
+    epoch: 0,
+  }
+
+  track = given.track(each(-0.005, 0.005))
+  rooms = [-33, -1, 0, 30, 62, 63].filter_map(days => room_before_rise(track, days * clock.day))
+  expect not rooms.is_empty() and rooms.all(room => room >= 0)
 }
