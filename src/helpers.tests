@@ -100,6 +100,16 @@ pub fn AnyTrack.track(self, drag: F64 = 0.0) -> Track {
 
 pub const backyard_file: Str = embed "../examples/backyard.txt"
 
+pub const sets_file: Str = embed "../examples/sets.txt"
+
+// Returns a set's line with its last column put right.
+pub fn with_checksum(line: Str) -> Text {
+  start = line[..line.size - 1]
+  var total = start.count("-")
+  for digit in 1..=9 { total += digit * start.count("{digit}") }
+  "{start}{total % 10}"
+}
+
 // A yard with a 20° fence, and a satellite that's overhead as 20 March 2027 ends.
 pub const midnight_file = """
   location 0 0
