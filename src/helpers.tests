@@ -110,6 +110,17 @@ pub fn with_checksum(line: Str) -> Text {
   "{start}{total % 10}"
 }
 
+// Returns the example's first set, with each text written over it at a line and a column.
+pub fn edited_set(edits: [(Int, Int, Str)]) -> Text {
+  var lines = sets_file.lines()[1..3].map(line => "{line}")
+  for (number, column, text) in edits {
+    line = lines[number - 1]
+    lines[number - 1] = "{line[..column - 1]}{text}{line[column - 1 + text.size..]}"
+  }
+
+  lines.map(line => with_checksum(line) + "\n").join("")
+}
+
 // A yard with a 20° fence, and a satellite that's overhead as 20 March 2027 ends.
 pub const midnight_file = """
   location 0 0

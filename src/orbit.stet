@@ -8,6 +8,10 @@ import ./earth { Vector }
 const gravity = 398_600.4418
 const j2 = 0.00108263
 
+// Nothing orbits below 100 km, where the air ends, or beyond the reach of the Earth's gravity.
+pub const min_altitude = 100.0
+pub const max_altitude = 1_500_000.0
+
 // Thousands of years from its epoch, rounding can lengthen a second's flight by a part in 10,000.
 const rounding_margin = 1.001
 
@@ -37,6 +41,22 @@ pub fn Orbit.new(elements: Elements) -> Orbit {
     node_rate: -mean_motion * bulge * cosine,
     rate_gain: 2.0 * elements.drag * tau / F64(clock.day).powi(2),
   }
+}
+
+// Returns the altitude at which the mean anomaly, which the bulge speeds or slows, turns this
+// often.
+pub fn altitude_for(turns_a_day: F64, inclination: F64) -> F64 {
+  rate = turns_a_day * tau / F64(clock.day)
+  cosine = inclination.to_radians().cos()
+  var radius = (gravity / rate.powi(2)).cbrt()
+
+  // Above the ground, each round adds more than two correct digits.
+  for _ in 0..8 {
+    speedup = 1.0 + 0.75 * j2 * (earth.radius / radius).powi(2) * (3.0 * cosine * cosine - 1.0)
+    radius = (gravity / (rate / speedup).powi(2)).cbrt()
+  }
+
+  radius - earth.radius
 }
 
 pub fn Orbit.position(self, second: Int) -> Vector {

@@ -67,3 +67,10 @@ test "the speed limit lasts a day, whatever the drag" (
       <= orbit.speed_limit(start)
   }
 }
+
+test "an altitude is found again from its mean motion" (given: AnyTrack) {
+  (radius, tilt) = (6378.137 + F64(given.altitude), F64(given.inclination))
+  bulge = 0.00108263 * (6378.137 / radius).powi(2) * (1.5 - 2.25 * tilt.to_radians().sin().powi(2))
+  turns = degrees_a_day((398_600.4418 / radius).sqrt() / radius * (1.0 + bulge)) / 360.0
+  expect is_near(altitude_for(turns, tilt), F64(given.altitude))
+}

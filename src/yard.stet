@@ -35,17 +35,16 @@ pub data Mistake { line: Int?, message: Text }
 
 type BadLine { message: Text }
 
-// Nothing orbits below 100 km, where the air ends, or beyond the reach of the Earth's gravity.
-table Quantity | low: F64 | high: F64 {
-  latitude     | -90.0    | 90.0
-  longitude    | -180.0   | 180.0
-  dark         | 0.0      | 90.0
-  direction    | 0.0      | 360.0
-  height       | 0.0      | 90.0
-  altitude     | 100.0    | 1_500_000.0
-  inclination  | 0.0      | 180.0
-  node         | -360.0   | 360.0
-  phase        | -360.0   | 360.0
+table Quantity | low: F64           | high: F64 {
+  latitude     | -90.0              | 90.0
+  longitude    | -180.0             | 180.0
+  dark         | 0.0                | 90.0
+  direction    | 0.0                | 360.0
+  height       | 0.0                | 90.0
+  altitude     | orbit.min_altitude | orbit.max_altitude
+  inclination  | 0.0                | 180.0
+  node         | -360.0             | 360.0
+  phase        | -360.0             | 360.0
 }
 
 const orbit_keys = ["altitude", "inclination", "node", "phase", "epoch"]
