@@ -2,7 +2,9 @@ import colors { ColorSupport }
 import random
 import time
 import extra/tui { Color, Run, Style }
+import ./catalog { Catalog }
 import ./clock { Span }
+import ./download
 import ./earth { Site }
 import ./month { Month }
 import ./orbit { Elements, Orbit }
@@ -100,6 +102,7 @@ pub fn AnyTrack.track(self, drag: F64 = 0.0) -> Track {
 
 pub const backyard_file: Str = embed "../examples/backyard.txt"
 
+pub const followed_file: Str = embed "../examples/followed.txt"
 pub const sets_file: Str = embed "../examples/sets.txt"
 
 // Returns a set's line with its last column put right.
@@ -136,8 +139,12 @@ pub const parked_file = midnight_file.replace("altitude=500", "altitude=35788")
 pub const high_file = backyard_file.cut_text("satellite ISS").0
   + "satellite High altitude=3000 inclination=60 node=0 phase=0 epoch=2027-01-01T00:00:00Z"
 
-pub fn month_of(file: Str, first: Str) -> Month {
-  Month(yard.parse(file), time.Date.parse(first) else panic("not a date: {first}"))
+pub fn yard_of(file: Str, sets: Str = sets_file) -> Yard {
+  yard.parse(file, Catalog(download.parse("sets.txt", sets)))
+}
+
+pub fn month_of(file: Str, first: Str, sets: Str = sets_file) -> Month {
+  Month(yard_of(file, sets), time.Date.parse(first) else panic("not a date: {first}"))
 }
 
 // Returns the example's file, with its yard somewhere else.

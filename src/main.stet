@@ -1,4 +1,4 @@
-// passes FILE [--from DATE]
+// passes FILE [--from DATE] [--elements FILE]...
 //
 // Works out a month of satellite passes over the yard in FILE, and shows them until the user quits.
 import cli
@@ -8,6 +8,8 @@ import system
 import terminal
 import extra/term_ui as ui
 import ./app { App }
+import ./catalog { Catalog }
+import ./download { ElementSet }
 import ./month { FirstNight, Month }
 import ./view
 import ./waiting
@@ -16,10 +18,13 @@ import ./yard { Yard }
 // Shows a month of satellite passes over the yard that FILE describes.
 data Options {
   file: cli.File,
-  from: FirstNight?,  // the first night, such as 2027-01-06 (default: tonight)
+  from: FirstNight?,         // the first night, such as 2027-01-06 (default: tonight)
+  elements: List<cli.File>,  // a download of two-line element sets (may be repeated)
 }
 
-Options is cli.Cli { file as "FILE", from as "--from DATE" }
+Options is cli.Cli {
+  file as "FILE", from as "--from DATE", elements as "--elements FILE"
+}
 
 // How long the program has to finish after a signal such as SIGTERM.
 const time_to_stop = 5s
@@ -50,16 +55,41 @@ fn run_on_screen(home: Yard, first: FirstNight) -> ui.Ending {
   ending
 }
 
-fn report(mistake: yard.Mistake) -> u8 {
-  place = if mistake.line is some(line) { "line {line}: " } else { "" }
-  io.report(1, "passes: {system.unquoted_line(place + mistake.message)}")
+// Returns the yard, and the first night of its month.
+fn load(options: Options) -> (Yard, FirstNight) {
+  text = io.read_text(options.file.path())
+  var sets = List<ElementSet>()
+  for file in options.elements {
+    sets.append(download.parse(file.text(), io.read(file.path())))
+  }
+
+  home = yard.parse(text, Catalog(sets))
+  first = options.from else month.tonight(home, Clock.now().seconds())
+  home.check_dates(first)
+  (home, first)
+}
+
+fn report(file: Str?, line: Int?, message: Str) -> u8 {
+  in_file = if file is some(name) { "{name}: " } else { "" }
+  place = if line is some(number) { "line {number}: " } else { "" }
+  io.report(1, "passes: {system.unquoted_line(in_file + place + message)}")
+}
+
+// The yard's file only needs naming if a download could be meant.
+fn report_in_yard(mistake: yard.Mistake, options: Options) -> u8 {
+  is_named = mistake.line_has_catalog or not options.elements.is_empty()
+  report(if is_named { options.file.text() } else { none }, mistake.line, mistake.message)
 }
 
 fn main() -> u8 {
   options = cli.read<Options>("passes") catch e { return cli.report(e) }
-  text = io.read_text(options.file.path()) catch e { return io.report(1, "passes: {e}") }
-  home = yard.parse(text) catch mistake { return report(mistake) }
-  first = options.from else month.tonight(home, Clock.now().seconds())
+  (home, first) = load(options) catch e {
+    return match e {
+      io.Error(reason) => io.report(1, "passes: {reason}")
+      yard.Mistake(mistake) => report_in_yard(mistake, options)
+      download.Mistake(mistake) => report(mistake.file, mistake.line, mistake.message)
+    }
+  }
 
   ending = run_on_screen(home, first) catch e {
     return io.report(1, "passes: can't use the terminal: {e}")

@@ -2,7 +2,8 @@
 import sockets { FakeSignals }
 import system { FakeDisk, FakeEnv, FakeLog, FakeStdin, FakeStdout }
 import unix { FakeTerminal }
-import ./helpers { midnight_file }
+import extra/tui
+import ./helpers { followed_file, midnight_file, sets_file }
 
 fn disk_with_yard() -> FakeDisk {
   var disk = FakeDisk.new()
@@ -82,4 +83,87 @@ test "a missing file is reported" {
 test "a first night that's off the calendar is refused" {
   Env.arguments = ["yard.txt", "--from", each("2027-02-30", "9999-12-20")]
   expect main() == 2
+}
+
+// Runs the program on this yard and download, and quits if it opens the screen.
+fn follow(yard_text: Str, sets: Str, options: Str = "--elements sets.txt --from 2027-01-06") -> u8 {
+  run_as_written()
+  Fs.files["yard.txt"] = copy yard_text.bytes
+  Fs.files["sets.txt"] = copy sets.bytes
+  Env.arguments = "yard.txt {options}".words().map(word => "{word}")
+  Stdin.after(2s, "q")
+  code = main()
+  expect Stdout.out.is_empty() == (code != 0)
+  code
+}
+
+test "the ISS follows its latest set, however the download and its number are given" {
+  lines = sets_file.lines()
+  swapped = (lines[..1] + lines[3..5] + lines[1..3] + lines[5..]).join("\n")
+  (number, sets, more) = each(
+    ("25544", sets_file, ""),
+    ("25544", swapped, ""),
+    ("25544", sets_file.replace("\n", "\r\n"), ""),
+    ("025544", sets_file, ""),
+    ("25544", sets_file, "--elements sets.txt"),
+    ("25544", lines[3..].join("\n"), "--elements new.txt"),
+  )
+  Fs.files["new.txt"] = lines[..3].join("\n").into_bytes()
+  Stdin.after(1s, "sv")
+  options = "--elements sets.txt --from 2027-01-06 {more}"
+  expect follow(followed_file.replace("25544", number), sets, options) == 0
+
+  var pane = tui.Pane.new(80, 24, 0)
+  _ = pane.push(Stdout.out.cut_bytes("\x1b[?1049l").0)  // That would put the terminal back.
+  text = pane.frame(0).text()
+  expect text.contains("ISS is up 17:36:43–17:46:36 MST, and reaches 17° in the NNW")
+  expect text.contains("Visible for 1m 15s: 17:39:21–17:40:36") and not text.contains("Rough")
+}
+
+test "a month may start 30 days from a set's epoch" {
+  expect follow(followed_file, sets_file, "--elements sets.txt --from 2027-01-31") == 0
+}
+
+test "a later month, or tonight's if that's later, needs a newer set" {
+  (option, apart) = each(
+    ("--from 2027-02-01", "31 days from the first night, 2027-02-01"),
+    ("", "58 days from the first night, 2027-02-28"),  // It's before sunrise in Denver.
+  )
+  envisat =
+    followed_file.replace("satellite ISS ", if option == "" { "#" } else { "satellite ISS " })
+  expect follow(envisat, sets_file, "--elements sets.txt {option}") == 1
+  expect Log.lines == [
+    "passes: sets.txt: line 7: this set's epoch, 2027-01-01, is {apart}, so Envisat needs a set from nearer that date",
+  ]
+}
+
+test "a satellite that can't be followed is reported with the file and the line at fault" {
+  (line, message) = each(
+    ("satellite Meridian catalog=40296", "sets.txt: line 11: the eccentricity is 0.7,"),
+    ("satellite Lost catalog=99999", "yard.txt: line 30: no download has a set for 99999"),
+    ("dark 6", "yard.txt: line 30: dark is given twice"),
+  )
+  expect follow(followed_file + line, sets_file) == 1
+  expect Log.lines.size == 1 and Log.lines[0].starts_with("passes: {message}")
+}
+
+test "a followed satellite needs a download" {
+  expect follow(followed_file, sets_file, "--from 2027-01-06") == 1
+  expect Log.lines
+    == ["passes: yard.txt: line 28: no download has a set for 25544, so name one with --elements"]
+}
+
+test "a damaged download is reported, even if the damage is in a set that isn't followed" {
+  (sets, message) = each(
+    (sets_file.replace("62.8000", "62.9000"), "line 11: the checksum"),
+    (sets_file.lines()[..10].join("\n"), "line 10: the line has no partner"),
+    ("", "it has no element sets"),
+  )
+  expect follow(each(followed_file, midnight_file), sets) == 1
+  expect Log.lines.size == 1 and Log.lines[0].starts_with("passes: sets.txt: {message}")
+}
+
+test "a missing download is reported" {
+  expect follow(followed_file, sets_file, "--elements sets.txt --elements other.txt") == 1
+  expect Log.lines.any(line => line.contains("other.txt") and line.contains("no such file"))
 }

@@ -2,7 +2,9 @@
 import time
 import tzdata
 import zone { Zone }
+import ./catalog { Catalog, Chosen }
 import ./compass
+import ./download
 import ./earth { Site }
 import ./orbit { Elements, Orbit }
 import ./sky { Sky, Track }
@@ -11,7 +13,8 @@ import ./skyline { Corner, Skyline }
 // The end of civil twilight.
 const usual_dark_depth = 6.0
 
-pub data Satellite { name: Text, orbit: Orbit }
+// `set` is none if the orbit is hand-written.
+pub data Satellite { name: Text, orbit: Orbit, set: Chosen? = none }
 
 pub data Yard { sky: Sky, longitude: F64, zone: Zone, satellites: List<Satellite> }
 
@@ -30,8 +33,15 @@ pub fn Yard.date_at(self, second: Int) -> time.Date {
   @zone.to_local(Moment.from_seconds(second)).date
 }
 
+// Fails if a followed satellite's set is too far from a month that starts on `first`.
+pub fn Yard.check_dates(self, first: time.Date) {
+  for satellite in @satellites {
+    if satellite.set is some(set) { set.check_date(satellite.name, first) }
+  }
+}
+
 // `line` is none if the mistake is a line that's missing.
-pub data Mistake { line: Int?, message: Text }
+pub data Mistake { line: Int?, message: Text, line_has_catalog: Bool = false }
 
 type BadLine { message: Text }
 
@@ -61,14 +71,20 @@ type Draft {
   corners: List<Corner> = [],
   corner_counts: Map<u64, Int> = Map(),  // By the bits of their direction.
   satellites: List<Satellite> = [],
+  followed: Set<Text> = Set(),  // Catalog numbers.
 }
 
-pub fn parse(text: Str) -> Yard {
+// A mistake in a set that the yard follows is a `download.Mistake`.
+pub fn parse(text: Str, sets: Catalog = Catalog([])) -> Yard {
   var draft = Draft {}, corner_lines = List<Int>()
   for index, line in text.trim_prefix("\u{feff}").lines() {
     (content, _comment) = line.cut('#')
-    draft.read(content.words().list()) catch e {
-      fail Mistake { line: index + 1, message: e.message }
+    draft.read(content.words().list(), sets) catch BadLine(e) {
+      fail Mistake {
+        line: index + 1,
+        message: e.message,
+        line_has_catalog: content.contains("catalog="),
+      }
     }
 
     corner_lines.grow_to(draft.corners.size, index + 1)
@@ -96,7 +112,7 @@ pub fn parse(text: Str) -> Yard {
   }
 }
 
-fn Draft.read(edit self, words: [Str]) {
+fn Draft.read(edit self, words: [Str], sets: Catalog) {
   keyword = words.first() else return
   rest = words[1..]
   match keyword {
@@ -117,7 +133,7 @@ fn Draft.read(edit self, words: [Str]) {
     }
     "skyline" => @add_corner(read_corner(rest))
     "satellite" => {
-      satellite = read_satellite(rest)
+      satellite = @read_satellite(rest, sets)
       if @satellites.any(other => other.name == satellite.name) { fail repeated(satellite.name) }
       @satellites.push(satellite)
     }
@@ -169,18 +185,46 @@ fn is_direction(word: Str) -> Bool {
   compass.from_name(word) is not none or word.to_float() is not none
 }
 
-fn read_satellite(words: [Str]) -> Satellite {
+fn Draft.read_satellite(edit self, words: [Str], sets: Catalog) -> Satellite {
   name_size = words.find_where(word => word.has('=')) else words.size
   if name_size == 0 { fail expected("the satellite's name") }
 
   var values = Map<Text, Text>()
   for word in words[name_size..] {
     (key, some(value)) = word.cut('=') else fail expected("KEY=VALUE, not {word}")
-    if not orbit_keys.has(key) { fail expected("one of {orbit_keys.join(", ")}, not {key}") }
+    if key != "catalog" and not orbit_keys.has(key) {
+      // Once it has one of an orbit's keys, `catalog` would be a mistake too.
+      choices = if values.is_empty() { "catalog or one of" } else { "one of" }
+      fail expected("{choices} {orbit_keys.join(", ")}, not {key}")
+    }
+
     if values.has(key) { fail repeated(key) }
     values[key] = value
   }
 
+  name = words[..name_size].join(" ")
+  catalog_number = values.get("catalog") else return Satellite { name, orbit: read_orbit(values) }
+  if orbit_keys.first_where(key => values.has(key)) is some(other) {
+    fail BadLine { message: "catalog can't be mixed with {other}" }
+  }
+
+  set = @follow(catalog_number, sets)
+  Satellite { name, orbit: Orbit(set.figures.elements()), set }
+}
+
+fn Draft.follow(edit self, written: Str, sets: Catalog) -> Chosen {
+  plain = download.plain_number(written)
+  digits = if plain.get(0) is some(first) and first.is_letter() { plain[1..] } else { plain[..] }
+  if digits.is_empty() or not digits.bytes.all(u8.is_digit) {
+    fail expected("a catalog number such as 25544 or A0001, not {written}")
+  }
+
+  if not @followed.add(plain) { fail BadLine { message: "{written} is followed twice" } }
+  hint = if sets.is_empty() { ", so name one with --elements" } else { "" }
+  sets.choose(plain) else fail BadLine { message: "no download has a set for {written}{hint}" }
+}
+
+fn read_orbit(values: Map<Text, Text>) -> Orbit {
   if orbit_keys.first_where(key => not values.has(key)) is some(absent) {
     fail BadLine { message: "the satellite has no {absent}" }
   }
@@ -194,7 +238,7 @@ fn read_satellite(words: [Str]) -> Satellite {
     epoch: F64(epoch.micros()) / 1_000_000.0,
   }
 
-  Satellite { name: words[..name_size].join(" "), orbit: Orbit(elements) }
+  Orbit(elements)
 }
 
 fn number(quantity: Quantity, word: Str) -> F64 {

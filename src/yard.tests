@@ -1,5 +1,5 @@
 import random
-import ./helpers { at, is_near }
+import ./helpers { at, edited_set, is_near, yard_of }
 
 const place = "location 40 -105.5\nzone America/Denver\n"
 
@@ -7,7 +7,7 @@ const station =
   "satellite Space Station phase=4 altitude=420 inclination=51.6 node=-3 epoch=2027-01-01T00:00:00Z"
 
 fn complaint(text: Str) -> Text {
-  _ = parse(text) catch e { return "{e.line else 0}: {e.message}" }
+  _ = yard_of(text) catch Mistake(e) { return "{e.line else 0}: {e.message}" }
   "accepted"
 }
 
@@ -199,4 +199,31 @@ test "a stray line is accepted or blamed, and never panics" (keyword: u8, rest: 
   keywords = ["location", "zone", "dark", "skyline", "satellite"]
   answer = complaint("{place}{station}\n{keywords[keyword % 5]} {rest.replace("\n", " ")}")
   expect answer == "accepted" or answer.starts_with("4: ")
+}
+
+test "followed satellites mix with hand-written ones, under their owner's names" {
+  read = yard_of("{place}satellite My Envisat catalog=27386\n{station}\nsatellite A catalog=25544")
+  expect read.satellites.map(one => (one.name, one.set?.line.number))
+    == [("My Envisat", 7), ("Space Station", none), ("A", 2)]
+}
+
+test "a catalog number's leading zeros don't count, and it may start with a letter" {
+  (followed, given) =
+    each(("5", "00005"), ("0000005", "    5"), ("A0005", "A0005"), ("0a0005", "A0005"))
+  sets = edited_set([(1, 3, given), (2, 3, given)])
+  expect yard_of("{place}satellite A catalog={followed}", sets).satellites.size == 1
+}
+
+test "a satellite follows one number that a download has, and nothing else" {
+  expect complaint("satellite A catalog=2554") == "1: no download has a set for 2554"
+  expect complaint("satellite A catalog=25544\nsatellite B catalog=025544")
+    == "2: 025544 is followed twice"
+  expect complaint("satellite A catalog=25544\nsatellite A catalog=27386") == "2: A is given twice"
+  expect complaint("satellite A catalog=25544 catalog=27386") == "1: catalog is given twice"
+  expect complaint("satellite A catalog=25544 node=3") == "1: catalog can't be mixed with node"
+  expect complaint("{station} catalog=25544") == "1: catalog can't be mixed with altitude"
+  expect complaint("satellite A catalogue=25544").starts_with("1: expected catalog or one of")
+  wrong = each("", "A", "ISS", "-5", "25544U", "é1")
+  expect complaint("satellite A catalog={wrong}")
+    == "1: expected a catalog number such as 25544 or A0001, not {wrong}"
 }
