@@ -3,7 +3,8 @@ import zone { Zone }
 import ./changes { Change }
 import ./clock { Span }
 import ./month { Flyover, Month, Night }
-import ./passes { Stretch }
+import ./passes { Pass, Stretch }
+import ./rough
 import ./sky { Track }
 import ./yard { Yard }
 import ./zones
@@ -21,7 +22,8 @@ pub type Arc {
   pub readonly zone_label: ZoneLabel,
   pub readonly stretches: List<Stretch>,
   pub readonly changes: List<Change>,
-  pub readonly peak: Int,  // The second at which it's highest.
+  pub readonly peak: Int,         // The second at which it's highest.
+  pub readonly rough_days: Int?,  // How far it is from its orbit's epoch, if that makes it rough.
 }
   claim passes.are_exact(@stretches, @track, @span)
   claim changes.misses_none(@changes, @track, @span.start, @span.end)
@@ -29,6 +31,12 @@ pub type Arc {
   claim is_peak(@peak, @track, @span)
 
 // A far satellite can stay up for weeks, so a pass of more than a day is shown a night at a time.
+pub fn shown_span(pass: Pass, night: Night) -> Span {
+  if is_shown_whole(pass) { pass.span } else { pass.span.cut_to(night.span) }
+}
+
+fn is_shown_whole(pass: Pass) -> Bool { pass.span.size() <= clock.day }
+
 pub fn Arc.new(forecast: Month, night: Night, index: Size) -> Arc {
   require index < forecast.flyovers.size
   require forecast.flyovers[index].pass.span.overlaps(night.span)
@@ -38,8 +46,8 @@ pub fn Arc.new(forecast: Month, night: Night, index: Size) -> Arc {
   flyover = forecast.flyovers[index]
   pass = flyover.pass
   track = forecast.yard.track(flyover.satellite)
-  is_whole = pass.span.size() <= clock.day
-  span = if is_whole { pass.span } else { pass.span.cut_to(night.span) }
+  is_whole = is_shown_whole(pass)
+  span = shown_span(pass, night)
   leaves_night = is_whole and not (night.span.has(span.start) and night.span.has(span.end))
   stretches = pass.stretches_in(span)
   moments = changes.during(pass).filter(change => is_whole or night.span.has(change.second))
@@ -54,6 +62,7 @@ pub fn Arc.new(forecast: Month, night: Night, index: Size) -> Arc {
     stretches,
     changes: moments,
     peak: find_peak(track, span),
+    rough_days: rough.days(forecast.yard.satellites[flyover.satellite], span),
   }
 }
 
@@ -107,6 +116,7 @@ pub spec fn Arc.shows(self, flyover: Flyover, home: Yard, night: Night) -> Bool 
     and @name == home.satellites[flyover.satellite].name
     and identical(@track, home.track(flyover.satellite))
     and @is_whole == (whole.end - whole.start <= 86_400)
+    and rough.is_right(@rough_days, home.satellites[flyover.satellite], @span)
     and has_times
     and has_ends
     and (@leaves_night or every change in @changes { night.span.has(change.second) })

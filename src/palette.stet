@@ -6,6 +6,8 @@ pub const plain = Style {}
 pub const strong = Style { bold: true }
 pub const faint = Style { dim: true }
 
+pub const warning = Style { color: :rgb(255, 160, 70), bold: true }
+
 pub const highlight: Color = :rgb(78, 84, 100)
 pub const marker: Color = :rgb(240, 240, 240)
 

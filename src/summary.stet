@@ -20,6 +20,15 @@ pub fn overview(pass: Arc, home: Yard) -> Text {
   "{pass.name} is up {hours}, and reaches {top.elevation.to_fixed(0)}° in the {compass.name(top.azimuth)}"
 }
 
+pub fn warning(pass: Arc) -> Text? {
+  claim (result is none) == (pass.rough_days is none)
+  claim if result is some(text) and pass.rough_days is some(days) {
+    text.starts_with("Rough: {days} days ")
+  }
+
+  "Rough: {try pass.rough_days} days from the orbit's epoch"
+}
+
 // Says when the pass can be seen, or else why it can't.
 pub fn visibility(pass: Arc, home: Yard) -> Text {
   claim result.starts_with("Visible")

@@ -1,6 +1,6 @@
 // What the screen shows, and what each key does.
 import extra/term_ui as ui
-import extra/tui { Event, Run }
+import extra/tui { Event, Run, Style }
 import ./app { App }
 import ./arc { Arc }
 import ./arc_view
@@ -45,6 +45,13 @@ fn show_strip(edit state: App, selected: Arc?) {
     separator_with(strip_view.legend(state, columns, rows - 1))
   })
 
+  // The warning comes before the times, so that a short screen drops them first. Its line is always
+  // there, so that the nights don't jump as it comes and goes.
+  if state.month.yard.follows_any() {
+    warning = if selected is some(pass) { summary.warning(pass) } else { none }
+    ui.label(warning else "", palette.warning)
+  }
+
   if selected is some(pass) {
     show_summary(pass, state.month.yard)
   } else {
@@ -73,7 +80,7 @@ fn show_arc(edit state: App, pass: Arc) {
   home = state.month.yard
   ui.with_size((_, rows) => {
     ui.canvas((edit frame) => arc_view.draw(edit frame, pass, home, state.marked_change))
-    ui.separator()
+    separator_with(summary.warning(pass), palette.warning)
     show_summary(pass, home)
     state.marked_change =
       show_changes(pass, home, state.marked_change, min(rows / 4, max_change_rows))
@@ -108,10 +115,10 @@ fn show_summary(pass: Arc, home: Yard) {
   }
 }
 
-// The note shares the separator's row, so that no night scrolls away to make room for it.
-fn separator_with(note: Text?) {
+// The note shares the separator's row, so that the strip or the arc loses nothing to make room.
+fn separator_with(note: Text?, style: Style = palette.plain) {
   ui.row(gap: 1, () => {
-    if note is some(text) { ui.label(text) }
+    if note is some(text) { ui.label(text, style) }
     ui.column(width: :fill, () => ui.separator())
   })
 }

@@ -33,6 +33,8 @@ pub fn Yard.date_at(self, second: Int) -> time.Date {
   @zone.to_local(Moment.from_seconds(second)).date
 }
 
+pub fn Yard.follows_any(self) -> Bool { @satellites.any(satellite => satellite.set is not none) }
+
 // Fails if a followed satellite's set is too far from a month that starts on `first`.
 pub fn Yard.check_dates(self, first: time.Date) {
   for satellite in @satellites {
