@@ -1,8 +1,9 @@
 // What the user is looking at. This module knows nothing about the screen.
 import ./arc { Arc }
 import ./clock { Span }
-import ./month { Month, Night }
+import ./month { Flyover, Month, Night }
 import ./passes { Stretch }
+import ./rough
 import ./sky { Sight }
 import ./strip { Axis }
 
@@ -231,7 +232,38 @@ fn App.shown_parts(self, index: Size) -> List<Stretch> {
 fn App.shown_flyovers(self, night: Night) -> List<Size> {
   claim every index in result { night.flyovers.has(index) }
 
-  night.flyovers.filter(index => @shown_parts(index).any(part => part.span.overlaps(night.span)))
+  night.flyovers.filter(index => @is_shown(index, night))
+}
+
+fn App.is_shown(self, index: Size, night: Night) -> Bool {
+  @shown_parts(index).any(part => part.span.overlaps(night.span))
+}
+
+// Whether any of the night's passes that the filters let through is rough.
+pub fn App.has_rough_pass(self, night_index: Size) -> Bool {
+  require night_index < @month.nights.size
+
+  claim result == any index in @month.nights[night_index].flyovers {
+    @shows_rough(@month.flyovers[index], @month.nights[night_index])
+  }
+
+  night = @month.nights[night_index]
+  night.flyovers.any(index => {
+    flyover = @month.flyovers[index]
+    satellite = @month.yard.satellites[flyover.satellite]
+    rough.days(satellite, arc.shown_span(flyover.pass, night)) is not none
+      and @is_shown(index, night)
+  })
+}
+
+spec fn App.shows_rough(self, flyover: Flyover, night: Night) -> Bool {
+  whole = flyover.pass.span
+  judged = if whole.end - whole.start <= 86_400 { whole } else { whole.cut_to(night.span) }
+  flyover.satellite < @month.yard.satellites.size
+    and rough.is_rough(@month.yard.satellites[flyover.satellite], judged)
+    and any stretch in flyover.pass.stretches {
+      @lets_through(flyover.satellite, stretch.sight) and stretch.span.overlaps(night.span)
+    }
 }
 
 pub fn App.toggle_visible_only(edit self) {

@@ -30,20 +30,21 @@ const mark_gaps = [
 pub fn date_label(night: Night) -> Text { zone.format("%a %e %b", night.date.start_of_day()) }
 
 // The strip has `columns` columns from `left` on, and a row for each of `rows` nights from `top`
-// on.
-data Layout { left: Int, columns: Size, top: Size, rows: Size }
+// on. Clock marks start at `mark_left`.
+data Layout { mark_left: Int, left: Int, columns: Size, top: Size, rows: Size }
 
 // Returns none if there's no room for the strip.
 fn lay_out(state: App, width: Int, height: Int) -> Layout? {
   // The room for marks is the same all month, so that the strip doesn't shift as they come and go.
-  left = date_width + row_mark.width(state.month.yard.zone, state.reach())
+  mark_left = date_width + if state.month.yard.follows_any() { 1 } else { 0 }
+  left = mark_left + row_mark.width(state.month.yard.zone, state.reach())
   if width <= left or height <= ruler_height { return none }
 
   // The selected night stays in the middle, except near the ends of the month.
   count = state.month.nights.size
   rows = min(height - ruler_height, count)
   top = (state.night_index - rows / 2).clamp(0, count - rows)
-  Layout { left, columns: width - left, top, rows }
+  Layout { mark_left, left, columns: width - left, top, rows }
 }
 
 // Returns the mark of each row, from the top down.
@@ -59,20 +60,31 @@ pub fn legend(state: App, width: Int, height: Int) -> Text? {
   row_mark.legend(row_marks(state, try lay_out(state, width, height)))
 }
 
+// Says what ~ means, if a strip of this size shows it.
+pub fn rough_legend(state: App, width: Int, height: Int) -> Text? {
+  layout = try lay_out(state, width, height)
+  for index in layout.top..layout.top + layout.rows {
+    if state.has_rough_pass(index) { return "~: night with a rough pass" }
+  }
+
+  none
+}
+
 pub fn draw(edit frame: Frame, state: App) {
   layout = lay_out(state, frame.columns, frame.rows) else return
   for position, mark in row_marks(state, layout) {
     (index, row) = (layout.top + position, ruler_height + position)
     night = state.month.nights[index]
     axis = state.axis(index, layout.columns)
-    frame.put(date_width, row, mark.label(), palette.strong)
+    frame.put(layout.mark_left, row, mark.label(), palette.strong)
     draw_night(edit frame, layout.left, row, state, index, axis)
+    date = date_label(night) + if state.has_rough_pass(index) { "~" } else { " " }
     if index == state.night_index {
-      frame.put(0, row, "▸ {date_label(night)} ", Style { reverse: true })
+      frame.put(0, row, "▸ {date}", Style { reverse: true })
       draw_ruler(edit frame, layout.left, state.month.yard, axis)
       draw_pointer(edit frame, layout.left, state, axis)
     } else {
-      frame.put(2, row, date_label(night), palette.plain)
+      frame.put(2, row, date, palette.plain)
     }
   }
 }

@@ -40,16 +40,21 @@ pub fn replay(edit state: App, typed: [Event], size: (Int, Int)) {
 fn show_strip(edit state: App, selected: Arc?) {
   subject = state.only_satellite.map(only => state.month.yard.satellites[only].name) else "Passes"
   heading("{subject} over the yard")
+  var rough_legend: Text? = none
   ui.with_size((columns, rows) => {
     ui.canvas((edit frame) => strip_view.draw(edit frame, state))
     separator_with(strip_view.legend(state, columns, rows - 1))
+    rough_legend = strip_view.rough_legend(state, columns, rows - 1)
   })
 
   // The warning comes before the times, so that a short screen drops them first. Its line is always
   // there, so that the nights don't jump as it comes and goes.
   if state.month.yard.follows_any() {
     warning = if selected is some(pass) { summary.warning(pass) } else { none }
-    ui.label(warning else "", palette.warning)
+    ui.row(gap: 2, () => {
+      ui.label(warning else "", palette.warning)
+      ui.label(rough_legend else "", align: :right, width: :fill)
+    })
   }
 
   if selected is some(pass) {
