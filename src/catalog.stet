@@ -39,7 +39,10 @@ fn latest(sets: [ElementSet]) -> Chosen? {
 
   // A set whose epoch can't be read may be the latest.
   var epochs = List<Moment>()
-  for set in sets {
+  for done, set in sets {
+    invariant epochs.size == done
+    invariant every index in 0..done { published.epoch(sets[index]) == epochs[index] }
+
     epochs.push(published.epoch(set) else fail published.unreadable_epoch(set))
   }
 

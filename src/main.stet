@@ -19,7 +19,7 @@ import ./yard { Yard }
 data Options {
   file: cli.File,
   from: FirstNight?,         // the first night, such as 2027-01-06 (default: tonight)
-  elements: List<cli.File>,  // a download of two-line element sets (may be repeated)
+  elements: List<cli.File>,  // a download of two-line element sets
 }
 
 Options is cli.Cli {
