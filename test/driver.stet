@@ -7,7 +7,8 @@ import extra/tui
 // `screen` is a terminal emulator, on which the program's output is played.
 pub type Driver { child: exec.Child, screen: tui.Pane }
 
-pub fn Driver.new(yard: Str, first_night: Str? = none) -> Driver {
+// `downloads` has the contents of two files for --elements, and needs a first night.
+pub fn Driver.new(yard: Str, first_night: Str? = none, downloads: (Str, Str)? = none) -> Driver {
   program = Env.get("PROGRAM") else panic("PROGRAM isn't set")
   options = exec.Start {
     input: :terminal,
@@ -18,7 +19,14 @@ pub fn Driver.new(yard: Str, first_night: Str? = none) -> Driver {
   }
 
   io.save("yard.txt", yard)
-  start = if first_night is some(date) {
+  start = if first_night is some(date) and downloads is some((one, other)) {
+    io.save("one.txt", one)
+    io.save("other.txt", other)
+    exec.start(
+      "{program} yard.txt --from={exec.any_argument(date)} --elements one.txt --elements other.txt",
+      options,
+    )
+  } else if first_night is some(date) {
     exec.start("{program} yard.txt --from={exec.any_argument(date)}", options)
   } else {
     exec.start("{program} yard.txt", options)
