@@ -5,6 +5,7 @@ A full-screen terminal program that shows a month of satellite passes over one y
     stet build
     tmp/main examples/backyard.txt                      # 31 nights from tonight
     tmp/main examples/backyard.txt --from 2027-01-24
+    tmp/main examples/followed.txt --elements examples/sets.txt --from 2027-01-06
 
 | Key | On the strip | On an arc |
 |-|-|-|
@@ -33,7 +34,31 @@ Many satellites take some seconds to work out. A line counts them meanwhile, and
 
 Straight lines join the skyline's points, clockwise all the way around. Give a wall's two heights on neighboring lines, in the order that you meet them as you turn clockwise. An orbit's `altitude` is in kilometers and its angles are in degrees. At the time `epoch`, `node` is the right ascension of its ascending node, and `phase` is how far the satellite is past that node.
 
-Times are worked out to the second for these circular orbits, which drift with the Earth's bulge. Drag and refraction are left out, so a real satellite will stray from them over a month. The shadow is that of a round Earth with no air, which usually moves a fade by a few seconds, and by minutes if the satellite only grazes it. The Sun's place is good to 0.01° from 1950 to 2050, and is less sure outside those years.
+Times are worked out to the second for these circular orbits, which drift with the Earth's bulge. Refraction is left out, and so is drag for a hand-written orbit, so a real satellite will stray from them over a month. The shadow is that of a round Earth with no air, which usually moves a fade by a few seconds, and by minutes if the satellite only grazes it. The Sun's place is good to 0.01° from 1950 to 2050, and is less sure outside those years.
+
+## Following real satellites
+
+Download two-line element sets, and name each file with `--elements`. In your yard's file, give a satellite its catalog number in place of an orbit, beside any hand-written ones:
+
+    satellite ISS catalog=25544
+
+Its set with the latest epoch serves for the whole month. The orbit is still a circle that drifts with the bulge, and the set's drag figure moves the satellite along it. The example at the top runs on made-up sets.
+
+A pass that's more than 7 days from that epoch, before or after, says so, as in `Rough: 21 days from the orbit's epoch`. A night's date is followed by `~` if the filters let such a pass through.
+
+The program won't start, and names the file and the line, if:
+- any set in a download has a wrong checksum or length, a line without its partner, or two different numbers
+- a number that you follow is in no download, or has two different orbits at its latest epoch
+- the chosen set has a field that can't be read or is out of range, an altitude outside 100 to 1,500,000 km, an eccentricity over 0.01, or a drag figure beyond ±0.005
+- the first night is more than 30 days from the chosen set's date in UTC
+
+**How far real passes stray.** For a low satellite, allow about a minute within a week of the epoch. A rough pass can be several minutes off, and ten or more after a month or two. One that only grazes the skyline or the shadow may not be seen at all. These figures are worked out from the causes below, and haven't been checked against the sky.
+
+| What's left out | What it does to an orbit like the ISS's |
+|-|-|
+| The orbit isn't quite round | Some seconds at the ISS's own eccentricity, and up to about a minute at 0.01. A higher orbit strays by more |
+| Drag changes with the Sun's activity | If the figure is off by a fifth, 10 seconds after a week, 3 minutes after 30 days and 11 after 60. A satellite that's about to fall strays by far more |
+| An engine burn after the epoch | Half a minute more each day for each meter a second, even in a pass that has no warning |
 
 ## What's proved
 
@@ -45,6 +70,8 @@ Times are worked out to the second for these circular orbits, which drift with t
 - **The summary** names that satellite, gives the rise and set of a pass of up to a day, and says "Visible" exactly if the pass can be seen.
 - **Zooming** leaves the selected pass and its times as they were, and no zoom, scroll or filter changes the month's passes. If the selected pass can be seen in its night's hours, its row spans one of those seconds at any zoom.‡ That the view is centered on the longest visible part is only tested.
 - **A row's mark.** If a row is given an amount, or no mark, then the ruler's time of day plus that amount is the row's at every second. It's given `*` only if the amount changes. Looking up the zone's offsets, asking this of the right row and hours, and writing the mark, are only tested.
+- **Rough passes.** The summary is given a warning exactly if the satellite is followed and a second of the pass is more than 7 days from its epoch, with the whole days at the farthest second. A night counts as rough exactly if a pass of its own that the filters let through is. For both, a pass of more than a day is cut to the night. Putting the warning and `~` on the screen is only tested.
+- **Element sets.** A set is only ever made of a first and a second line with 69 columns, right checksums and one catalog number. Of the sets that were found for a number, none has a later epoch than the chosen one, whose eccentricity, drag figure and altitude, as they were read, are within the limits. The check of its date passes exactly up to 30 days either way. Finding the sets, reading their fields, refusing a tie, accepting a good set and making that check at the start are only tested.
 
 † Provided that the search's leaps over the time below the horizon are safe, which is only tested.
 
@@ -57,7 +84,7 @@ The proofs are about calls that return. They don't rule out a panic: indexes and
 | Where the proofs stop | How it's tested |
 |-|-|
 | The astronomy: where the Sun, the shadow and a satellite are, and the skyline's height | Against published values, and against a second set of formulas for 400 yards and orbits, from about 1990 to 2047 |
-| The search's leaps | From every second of a day, for yards, orbits and dates from all over the ranges that a file may give |
+| The search's leaps | From every second of a day, for yards, orbits and dates from all over the ranges that a file may give. Under the strongest drag, the same, and four whole months against a look at each second |
 | A night's hours and its date | The hours against every second of the Sun, from the equator to the pole, and the date against the yard's calendar, in zones that skip or repeat one |
 | Putting the columns on the screen | Every row and color against a look at each second, at each zoom and with each filter, in three yards |
 | Writing out the local times, the visible times and their total, and the highest point, and putting them on the screen | Each pass of three nights against a look at each second, at each zoom, a pass during a clock change, and long passes' times read back from the screen |
@@ -67,6 +94,8 @@ The proofs are about calls that return. They don't rule out a panic: indexes and
 | The arc's picture | The path of 100 passes against each second, each column of 200 skylines, and the labels by examples |
 | The colors | Nothing on either screen has the color of its background, on terminals with 16, 256 and all colors |
 | Reading the file | Examples, the ends of each range, generated lines, and skylines written in different orders |
+| Reading a download, and the orbit that a set gives | Known passes to the second, the ends of each range, every wrong digit, a letter in each column, a cut at each byte of a set, and the altitude against its formula |
+| The warning and `~` on the screen | Examples, each height up to 24 rows at four widths, screens against those of a hand-written twin, and each date's `~` against stepping through its passes with each filter |
 | The keys, which pass is selected, and the rest of the wording | Examples, and random keys at random sizes |
 | The wait at the start | In simulated time, and by test/long_start.stet, which times the built program's line and Ctrl-C with 1,000 satellites |
-| A large file | test/large.stet runs the built program on 200 satellites and 3,600 skyline points. Memory isn't tested |
+| A large file | test/large.stet runs the built program on 200 satellites and 3,600 skyline points, and test/many_sets.stet times it on 30,000 sets. Memory isn't tested |
