@@ -1,8 +1,8 @@
 # Notes
 
 ## Open questions
-- **Is text with no set after it a mistake in a download?** It's passed over like a title, unless it looks like a set's line. The alternative is to refuse it, which would catch a download that's cut off just after a title, but also one with a comment at its top.
-- **Should an unreadable epoch count in a set that may not be the latest?** It does, for a number that I follow, since nothing says that the set is an older one. The alternative is to use the latest that can be read.
+- **Should the list warn of a rough pass, and name days and zones?** The ticket's line has none of those, but rules 8 and 10 need them. So a rough pass's lines end with the warning, and times are written as on the arc. The alternative is bare lines, which would loosen both rules.
+- **Should the list cut a part that's visible across noon, as in a polar winter?** It does, by rule 13, so a line there can begin or end at the yard's solar noon, when nothing appears or fades. The alternative is to give the whole part under both nights, with seconds that aren't theirs.
 
 ## Rules that must always hold
 1. A satellite is called visible exactly when it's sunlit, above my skyline and in a dark enough sky.
@@ -17,6 +17,7 @@
 10. A rough pass's times are never given without the warning, and no other pass gets it.
 11. A followed satellite keeps every rule that a hand-written one does, however strong its drag.
 12. A damaged or unsuitable set is pointed out, and never used.
+13. The list has every visible second of its nights, and no others.
 
 ## Other rules
 - Skyline heights are angles, in degrees above the horizon.
@@ -52,9 +53,13 @@
 - An orbit's altitude has to be from 100 to 1,500,000 km.
 - A followed satellite's radius is the one at which n × (1 + ¾ J2 (R/a)² (3 cos² i − 1)) is its set's mean motion, and stays fixed. Its phase is the argument of perigee plus the mean anomaly, and is ahead by D × d² turns at d days from the epoch, before or after.
 - A catalog number's letter can be in either case. It isn't turned into digits, so A0001 isn't 100001.
-- In a download, a line that starts with a 1 or a 2 and then a number, or has more than 34 digits, is a set's line, even if it's indented. Any other is a title. Years 57 to 99 are 19xx.
+- In a download, a line that starts with a 1 or a 2 and then a number, or has more than 34 digits, is a set's line, even if it's indented. Any other is a title, and is passed over even if no set follows it. Years 57 to 99 are 19xx.
+- An unreadable epoch in any set of a followed number is a mistake, since that set may be the latest.
 - Sets that share the latest epoch have to agree in their inclination, node, eccentricity, argument of perigee, mean anomaly, mean motion and D. They may differ in the rest.
 - In a chosen set, the epoch's day has to be in its year, the inclination from 0 to 180, and the other angles from 0 to 360. A figure that isn't used may be blank, but can't have a letter in it.
 - A rough pass's warning gives the whole days, rounded down, at its farthest second. The second at which it sets isn't one of its own.
 - A yard that follows a satellite keeps a column for `~`, and a line for the warning and for what `~` means, whether or not they're showing. On the arc, the warning shares the separator's row.
+- In the list, a pass that's up in two nights gives each just its own parts. One that's visible across the noon between them is cut there, and counts as appearing at that noon in the second.
+- The list takes a pass's weekdays, zones and warning from its arc, even if the part that calls for them isn't listed. The warning follows the name, on each of the pass's lines.
+- A control character in a satellite's name is listed as �, so that it can't reach a printer.
 - A mistake in the yard's file or a download exits with 1, and one on the command line with 2. The yard's file is named if there's a download too, or if the line has `catalog`.
