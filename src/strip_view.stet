@@ -29,6 +29,8 @@ const mark_gaps = [
 
 pub fn date_label(night: Night) -> Text { zone.format("%a %e %b", night.date.start_of_day()) }
 
+pub fn night_title(night: Night) -> Text { "Night of {date_label(night)}" }
+
 // The strip has `columns` columns from `left` on, and a row for each of `rows` nights from `top`
 // on. Clock marks start at `mark_left`.
 data Layout { mark_left: Int, left: Int, columns: Size, top: Size, rows: Size }

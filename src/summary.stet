@@ -51,15 +51,19 @@ pub fn change_line(change: Change, pass: Arc, home: Yard) -> Text {
   claim result.starts_with(pass.time(home, change.second))
     and result.ends_with(change.description())
 
-  point = pass.track.point(change.second)
+  // A zone's names can differ in length, as CEST and CET do.
+  width = pass.changes.map(other => pass.time(home, other.second).size).max() else 0
+  "{pass.time(home, change.second).pad_end(width)}  {place(pass, change.second)}  {change.description()}"
+}
+
+// Says where the satellite is, in columns that line up.
+pub fn place(pass: Arc, second: Int) -> Text {
+  point = pass.track.point(second)
   direction = compass.name(point.azimuth).pad_end(3)
 
   // A satellite that has just set is a hair below the horizon, which mustn't print as -0°.
   height = max(point.elevation, 0.0).to_fixed(0).pad_start(2)
-
-  // A zone's names can differ in length, as CEST and CET do.
-  width = pass.changes.map(other => pass.time(home, other.second).size).max() else 0
-  "{pass.time(home, change.second).pad_end(width)}  {direction} {height}°  {change.description()}"
+  "{direction} {height}°"
 }
 
 fn listed(spans: [Span], pass: Arc, home: Yard) -> Text {

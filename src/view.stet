@@ -81,7 +81,7 @@ fn show_strip(edit state: App, selected: Arc?) {
 }
 
 fn show_arc(edit state: App, pass: Arc) {
-  heading("Night of {strip_view.date_label(state.night())}")
+  heading(strip_view.night_title(state.night()))
   home = state.month.yard
   ui.with_size((_, rows) => {
     ui.canvas((edit frame) => arc_view.draw(edit frame, pass, home, state.marked_change))

@@ -1,0 +1,71 @@
+import ./helpers { backyard_file, followed_file, midnight_file, month_of }
+
+fn list_of(file: Str, first: Str, count: NightCount) -> List<Text> {
+  lines(month_of(file, first), count)
+}
+
+test "a pass that goes behind the house has two lines, and the morning belongs to its night" {
+  expect list_of(backyard_file, "2027-01-15", 2).join("\n") == """
+    Night of Fri 15 Jan
+      18:02:43–18:03:22  NW  10° to NW  15°  ISS
+      18:05:04–18:06:47  NNW 35° to ENE 39°  ISS
+      05:40:14–05:41:35  SSW 11° to S    7°  Tiangong
+    Night of Sat 16 Jan
+      18:54:38–18:56:38  WSW 30° to S   23°  ISS
+      20:22:24–20:23:10  NW  18° to NW  14°  Envisat
+    """
+}
+
+test "the lines are in the order that the parts appear, though Envisat rises first" {
+  expect list_of(backyard_file, "2027-01-17", 1).join("\n") == """
+    Night of Sun 17 Jan
+      18:04:29–18:09:56  WNW 10° to SSE 20°  ISS
+      18:05:27–18:06:35  NE  15° to NE  13°  Envisat
+      19:45:41–19:45:44  NNW 32° to NNW 32°  Envisat
+    """
+}
+
+test "a night with nothing to see says so, and a tie follows the yard's file" {
+  (_, some(orbit)) = backyard_file.cut_text("satellite Envisat") else panic("it's in the example")
+  file = backyard_file.cut_text("satellite ISS").0 + "satellite Envisat{orbit}satellite Copy{orbit}"
+  expect list_of(file, "2027-01-12", 2).join("\n") == """
+    Night of Tue 12 Jan
+      Nothing visible
+    Night of Wed 13 Jan
+      20:32:15–20:32:33  NW  12° to NW  10°  Envisat
+      20:32:15–20:32:33  NW  12° to NW  10°  Copy
+    """
+}
+
+test "a part that crosses midnight is one line, and the horizon is at 0°" {
+  file = """
+    location 51.5 -0.1
+    zone Europe/London
+    satellite ISS altitude=420 inclination=51.6 node=180 phase=120 epoch=2027-06-01T00:00:00Z
+    """
+  expect list_of(file, "2027-06-01", 1).join("\n") == """
+    Night of Tue  1 Jun
+      22:25:51–22:29:27  ESE 11° to E    0°  ISS
+      23:58:28–00:06:31  SW  15° to ENE  0°  ISS
+      01:32:15–01:43:19  W    0° to E    0°  ISS
+      03:09:05–03:20:06  W    0° to ESE  0°  ISS
+    """
+}
+
+test "a followed satellite is listed like any other" {
+  expect list_of(followed_file, "2027-01-06", 1)
+    == ["Night of Wed  6 Jan", "  17:39:21–17:40:36  WNW 10° to NW  15°  ISS"]
+}
+
+test "the whole month can be listed" {
+  list = list_of(backyard_file, "2027-01-06", 31)
+  headings = list.filter(line => line.starts_with("Night of "))
+  parts = list.filter(line => line.contains("–"))
+  expect headings.size == 31 and headings[30] == "Night of Fri  5 Feb"
+  expect parts.size == 98 and parts[97] == "  19:47:29–19:55:27  S    7° to NW  29°  Envisat"
+}
+
+test "a name can't send a color or a command to the printer" {
+  list = list_of(midnight_file.replace("Owl", "Ré\x1b[31md \x07Owl"), "2027-03-20", 1)
+  expect list.size > 1 and list[1..].all(line => line.ends_with("°  Ré�[31md �Owl"))
+}
