@@ -46,8 +46,10 @@ fn pass_parts(forecast: Month, night: Night, index: Size) -> List<Part> {
   })
 }
 
+// Each of a rough pass's lines has the warning, since any of them may be read alone.
 fn describe(span: Span, pass: Arc, home: Yard) -> Text {
   times = "{pass.time(home, span.start)}–{pass.time(home, span.end)}"
   places = "{summary.place(pass, span.start)} to {summary.place(pass, span.end)}"
-  "{times}  {places}  {printf.replace_control_chars(pass.name)}"
+  warning = if summary.warning(pass) is some(text) { "  {text}" } else { "" }
+  "{times}  {places}  {printf.replace_control_chars(pass.name)}{warning}"
 }

@@ -69,3 +69,28 @@ test "a name can't send a color or a command to the printer" {
   list = list_of(midnight_file.replace("Owl", "Ré\x1b[31md \x07Owl"), "2027-03-20", 1)
   expect list.size > 1 and list[1..].all(line => line.ends_with("°  Ré�[31md �Owl"))
 }
+
+test "a rough pass has the warning on each of its lines, and its hand-written twin has none" {
+  file = followed_file.replace("satellite Envisat", "#")
+    + "satellite Hand altitude=416.927513 inclination=51.6391 node=305.2 phase=0.1 epoch=2027-01-06T12:00:00Z"
+  expect list_of(file, "2027-01-15", 1).join("\n") == """
+    Night of Fri 15 Jan
+      18:26:30–18:28:08  NW  10° to NW  26°  ISS  Rough: 9 days from the orbit's epoch
+      18:27:58–18:29:44  NW  10° to NW  28°  Hand
+      18:28:19–18:30:38  NW  29° to E   46°  ISS  Rough: 9 days from the orbit's epoch
+      18:29:45–18:32:03  NW  28° to E   49°  Hand
+    """
+}
+
+test "the warning stops once the passes are within seven days of the epoch" {
+  file = followed_file.replace("satellite Envisat", "#")
+  expect list_of(file, "2026-12-28", 3).join("\n") == """
+    Night of Mon 28 Dec
+      18:26:09–18:28:43  SSW  7° to SSE 23°  ISS  Rough: 8 days from the orbit's epoch
+    Night of Tue 29 Dec
+      17:38:47–17:40:30  S    7° to SSE 13°  ISS  Rough: 7 days from the orbit's epoch
+      17:42:01–17:42:05  ESE 14° to ESE 14°  ISS  Rough: 7 days from the orbit's epoch
+    Night of Wed 30 Dec
+      18:25:46–18:29:47  SW   7° to ESE 74°  ISS
+    """
+}
