@@ -1,6 +1,7 @@
-// passes FILE [--from DATE] [--elements FILE]...
+// passes FILE [--from DATE] [--elements FILE]... [--list N]
 //
-// Works out a month of satellite passes over the yard in FILE, and shows them until the user quits.
+// Works out a month of satellite passes over the yard in FILE, and shows them until the user quits,
+// or prints a list of them.
 import cli
 import io
 import screen_io { ScreenIo }
@@ -10,7 +11,8 @@ import extra/term_ui as ui
 import ./app { App }
 import ./catalog { Catalog }
 import ./download { ElementSet }
-import ./month { FirstNight, Month }
+import ./listing { NightCount }
+import ./month { Canceled, FirstNight, Month }
 import ./view
 import ./waiting
 import ./yard { Yard }
@@ -20,10 +22,11 @@ data Options {
   file: cli.File,
   from: FirstNight?,         // the first night, such as 2027-01-06 (default: tonight)
   elements: List<cli.File>,  // a download of two-line element sets
+  list: NightCount?,         // print the first N nights as plain text, and exit
 }
 
 Options is cli.Cli {
-  file as "FILE", from as "--from DATE", elements as "--elements FILE"
+  file as "FILE", from as "--from DATE", elements as "--elements FILE", list as "--list N"
 }
 
 // How long the program has to finish after a signal such as SIGTERM.
@@ -53,6 +56,11 @@ fn run_on_screen(home: Yard, first: FirstNight) -> ui.Ending {
   // If a signal stopped the program, it exits by that signal once main has returned.
   if received is some(signal) { Signals.exit_with_signal(signal) }
   ending
+}
+
+fn print_list(home: Yard, first: FirstNight, count: NightCount) {
+  forecast = Month(home, first) catch Canceled {} { panic("only the screen cancels a search") }
+  for line in listing.lines(forecast, count) { Console.print(line) }
 }
 
 // Returns the yard, and the first night of its month.
@@ -89,6 +97,11 @@ fn main() -> u8 {
       yard.Mistake(mistake) => report_in_yard(mistake, options)
       download.Mistake(mistake) => report(mistake.file, mistake.line, mistake.message)
     }
+  }
+
+  if options.list is some(count) {
+    print_list(home, first, count)
+    return 0
   }
 
   ending = run_on_screen(home, first) catch e {

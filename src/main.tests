@@ -3,7 +3,7 @@ import sockets { FakeSignals }
 import system { FakeDisk, FakeEnv, FakeLog, FakeStdin, FakeStdout }
 import unix { FakeTerminal }
 import extra/tui
-import ./helpers { followed_file, midnight_file, sets_file }
+import ./helpers { backyard_file, followed_file, midnight_file, sets_file }
 
 fn disk_with_yard() -> FakeDisk {
   var disk = FakeDisk.new()
@@ -166,4 +166,54 @@ test "a damaged download is reported, even if the damage is in a set that isn't 
 test "a missing download is reported" {
   expect follow(followed_file, sets_file, "--elements sets.txt --elements other.txt") == 1
   expect Log.lines.any(line => line.contains("other.txt") and line.contains("no such file"))
+}
+
+// Runs the program on this yard and the example's download, with no terminal.
+fn run_in_pipe(yard_text: Str, options: Str) -> u8 {
+  run_as_written()
+  Terminal.attached = false
+  Fs.files["yard.txt"] = copy yard_text.bytes
+  Fs.files["sets.txt"] = copy sets_file.bytes
+  Env.arguments = "yard.txt {options}".words().map(word => "{word}")
+  main()
+}
+
+test "--list needs no terminal, and prints nothing but the list" {
+  expect run_in_pipe(backyard_file, "--from 2027-01-15 --list 2") == 0 and Log.lines.is_empty()
+  expect Stdout.out.utf8() == """
+    Night of Fri 15 Jan
+      18:02:43–18:03:22  NW  10° to NW  15°  ISS
+      18:05:04–18:06:47  NNW 35° to ENE 39°  ISS
+      05:40:14–05:41:35  SSW 11° to S    7°  Tiangong
+    Night of Sat 16 Jan
+      18:54:38–18:56:38  WSW 30° to S   23°  ISS
+      20:22:24–20:23:10  NW  18° to NW  14°  Envisat
+
+    """
+}
+
+test "--list works with a download" {
+  expect run_in_pipe(followed_file, "--elements sets.txt --from 2027-01-06 --list 1") == 0
+  expect Stdout.out.utf8() == "Night of Wed  6 Jan\n  17:39:21–17:40:36  WNW 10° to NW  15°  ISS\n"
+}
+
+test "--list starts tonight, and leaves a terminal alone" {
+  Env.arguments = ["yard.txt", "--list", "31"]
+  expect main() == 0 and not Stdout.out.has('\x1b')
+  expect Stdout.out.starts_with("Night of Mon  1 Mar\n")
+  expect Stdout.out.utf8_lossy().count("Night of") == 31
+}
+
+test "--list takes only a whole number from 1 to 31" {
+  expect run_in_pipe(backyard_file, "--list {each("0", "32", "1.5", "-1", "two", "")}") == 2
+  expect Stdout.out.is_empty() and Log.lines.any(line => line.contains("--list"))
+}
+
+test "a mistake in the yard's file or a download is reported in place of the list" {
+  (file, options, message) = each(
+    (backyard_file.replace("America/Denver", "Nowhere"), "", "line 3: expected a time zone"),
+    (followed_file, "--elements sets.txt --from 2027-02-01", "sets.txt: line 7: this set's epoch"),
+  )
+  expect run_in_pipe(file, "--list 1 {options}") == 1 and Stdout.out.is_empty()
+  expect Log.lines.size == 1 and Log.lines[0].starts_with("passes: {message}")
 }
