@@ -3,7 +3,7 @@ import random
 import time
 import extra/tui { Color, Run, Style }
 import ./catalog { Catalog }
-import ./clock { Span }
+import ./clock { Span, day }
 import ./download
 import ./earth { Site }
 import ./month { Month }
@@ -139,6 +139,17 @@ pub const parked_file = midnight_file.replace("altitude=500", "altitude=35788")
 pub const high_file = backyard_file.cut_text("satellite ISS").0
   + "satellite High altitude=3000 inclination=60 node=0 phase=0 epoch=2027-01-01T00:00:00Z"
 
+// From passes of ten minutes to ones of several days.
+pub fn crowded_yard(place: Str, zone_name: Str) -> Text {
+  var file = "location {place}\nzone {zone_name}\nskyline N 20\nskyline S 5\n"
+  for number, altitude in [700, 900, 1200, 1500, 2000, 3000, 3000, 5000, 8000, 20_200, 200_000] {
+    file.add("satellite S{number} altitude={altitude} inclination={55 + 4 * number} ")
+    file.add("node={number * 53 % 360} phase={number * 71 % 360} epoch=2027-01-01T00:00:00Z\n")
+  }
+
+  file
+}
+
 pub fn yard_of(file: Str, sets: Str = sets_file) -> Yard {
   yard.parse(file, Catalog(download.parse("sets.txt", sets)))
 }
@@ -167,6 +178,68 @@ pub fn read_amount(mark: Str) -> Int {
   expect number == 0 and (total == 0) == mark.is_empty()
   expect mark.is_empty() or mark[0] is '+' | '-'
   if mark.starts_with("-") { -total } else { total }
+}
+
+const weekdays = ["Mon", "Tue", "Wed", "Thu", "Fri", "Sat", "Sun"]
+
+// A time as it's written. One that follows a dash is the end of a range.
+pub data Written { weekday: Text?, time: Text, zone: Text?, is_end: Bool }
+
+pub fn find_times(text: Str) -> List<Written> {
+  words =
+    text.replace("–", " – ").replace(",", " , ").replace("  ", " , ").words().map(word => "{word}")
+  var found = List<Written>()
+  for at, word in words {
+    if word.size != 8 or word.count(":") != 2 { continue }
+    has_weekday = words.get(at - 1).map(before => weekdays.has(before)) else false
+    found.push(Written {
+      weekday: if has_weekday { words[at - 1] } else { none },
+      time: word,
+      zone: if words.get(at + 1) is some(after) and after[0] is 'A'..='Z' | '+' | '-' {
+        after
+      } else {
+        none
+      },
+      is_end: words.get(at - if has_weekday { 2 } else { 1 }) == "–",
+    })
+  }
+
+  found
+}
+
+// Returns every second that it could stand for. With no weekday, that's one of `night`.
+pub fn Written.meanings(self, home: Yard, night: Span) -> List<Int> {
+  in_day = (time.parse("1970-01-01T{@time}Z") else panic("{@time} isn't a time")).seconds()
+  var seconds = Set<Int>()
+  offsets = [night.start - 2 * day, night.end + 2 * day].map(
+    second => home.zone.offset_at(Moment.from_seconds(second)).seconds
+  )
+  midnight = night.start - night.start.floor_mod(day)
+  for second in [-2, -1, 0, 1, 2, 3].flat_map(
+    days => offsets.map(offset => midnight + days * day + in_day - offset)
+  ) {
+    is_right_day = if @weekday is some(name) {
+      home.format("%a", second) == name
+    } else {
+      night.has(if @is_end { second - 1 } else { second })
+    }
+
+    if is_right_day and home.format("%T", second) == @time and @fits_zone(home, second) {
+      _ = seconds.add(second)
+    }
+  }
+
+  seconds.keys()
+}
+
+fn Written.fits_zone(self, home: Yard, second: Int) -> Bool {
+  name = @zone else return true
+  offset = home.zone.offset_at(Moment.from_seconds(second))
+  if name.strip_prefix("UTC") is some(amount) {
+    read_amount(amount) == offset.seconds
+  } else {
+    name == offset.name
+  }
 }
 
 // Whether a terminal that has just these colors can tell the two apart.

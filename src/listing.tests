@@ -1,4 +1,4 @@
-import ./helpers { backyard_file, followed_file, midnight_file, month_of }
+import ./helpers { backyard_file, crowded_yard, find_times, followed_file, midnight_file, month_of }
 
 fn list_of(file: Str, first: Str, count: NightCount) -> List<Text> {
   lines(month_of(file, first), count)
@@ -93,4 +93,76 @@ test "the warning stops once the passes are within seven days of the epoch" {
     Night of Wed 30 Dec
       18:25:46–18:29:47  SW   7° to ESE 74°  ISS
     """
+}
+
+// A slow model, which looks at every second from noon to noon. It gives each part's start, its
+// satellite and its end, in order.
+fn watch_night(home: Yard, night: Span) -> List<(Int, Size, Int)> {
+  var parts = List<(Int, Size, Int)>()
+  for satellite in 0..home.satellites.size {
+    track = home.track(satellite)
+    var appeared: Int? = none
+    for second in night.start..=night.end {
+      if second < night.end and track.sight(second) == :visible {
+        appeared = appeared else second
+      } else if appeared.take() is some(start) {
+        parts.push((start, satellite, second))
+      }
+    }
+  }
+
+  parts.sorted()
+}
+
+// Reads a line as someone with the yard's clocks would, and checks that it has just one meaning.
+fn read_line(line: Str, home: Yard, night: Span) -> (Int, Size, Int) {
+  seconds = find_times(line).map(written => written.meanings(home, night))
+  expect seconds.map(meanings => meanings.size) == [1, 1]
+  satellite = home.satellites.find_where(one => line.ends_with("°  {one.name}"))
+  (seconds[0][0], satellite else panic("{line} names no satellite"), seconds[1][0])
+}
+
+test "the list reads back as every visible second of its nights, and no others" {
+  set_time_limit(120s)
+  (place, zone_name, first) = each(
+    ("51.5 0", "Europe/London", "2027-10-30"),
+    ("51.5 0", "Europe/London", "2027-03-27"),
+    ("55.8 37.6", "Europe/Moscow", "2014-10-25"),     // Both sides are called MSK.
+    ("58.3 -134.4", "America/Juneau", "1867-10-18"),  // A whole day is repeated.
+    ("78.2 15.6", "Europe/Oslo", "2027-06-01"),       // The Sun doesn't set.
+    ("-89 0", "Antarctica/Troll", "2027-06-20"),      // It's dark at noon.
+    ("85 180", "Europe/London", "2027-10-30"),        // The same, in an hour that's shown twice.
+    ("85 160", "Europe/London", "2027-10-30"),
+  )
+  forecast = month_of(crowded_yard(place, zone_name), first)
+  listed = lines(forecast, 2).join("\n").split_text("Night of ").map(text => "{text}")[1..].list()
+  expect listed.size == 2
+  for index, text in listed {
+    (home, night, printed) = (forecast.yard, forecast.nights[index].span, text.lines()[1..].list())
+    watched = watch_night(home, night)
+    if watched.is_empty() {
+      expect printed == ["  Nothing visible"]
+    } else {
+      expect printed.map(line => read_line(line, home, night)) == watched
+    }
+  }
+}
+
+// High rises first, so the file's order isn't that of the passes.
+test "a part that's visible across noon is cut there, and the tie follows the yard's file" {
+  file = """
+    location -89 0
+    zone UTC
+    satellite Low altitude=3000 inclination=90 node=0 phase=270 epoch=2027-06-21T12:00:00Z
+    satellite High altitude=20200 inclination=90 node=0 phase=270 epoch=2027-06-21T12:00:00Z
+    """
+  list = list_of(file, "2027-06-20", 2)
+  noon = list.find("Night of Mon 21 Jun") else panic("it's the second night")
+  expect list[noon - 2..noon + 3] == [
+    "  Mon 09:29:11–Mon 12:00:00  SE   0° to S   89°  High",
+    "  Mon 11:40:14–Mon 12:00:00  E    0° to S   87°  Low",
+    "Night of Mon 21 Jun",
+    "  Mon 12:00:00–Mon 12:19:47  S   87° to W    0°  Low",
+    "  Mon 12:00:00–Mon 14:30:52  S   89° to SW   0°  High",
+  ]
 }

@@ -1,70 +1,6 @@
 // Reads a pass's times back as someone with the yard's clocks would, around clock changes.
-import time
 import ./app { App }
-import ./clock { day }
-import ./helpers { month_of, read_amount }
-
-const weekdays = ["Mon", "Tue", "Wed", "Thu", "Fri", "Sat", "Sun"]
-
-// A time as it's written. One that follows a dash is the end of a range.
-data Written { weekday: Text?, time: Text, zone: Text?, is_end: Bool }
-
-fn find_times(text: Str) -> List<Written> {
-  words =
-    text.replace("–", " – ").replace(",", " , ").replace("  ", " , ").words().map(word => "{word}")
-  var found = List<Written>()
-  for at, word in words {
-    if word.size != 8 or word.count(":") != 2 { continue }
-    has_weekday = words.get(at - 1).map(before => weekdays.has(before)) else false
-    found.push(Written {
-      weekday: if has_weekday { words[at - 1] } else { none },
-      time: word,
-      zone: if words.get(at + 1) is some(after) and after[0] is 'A'..='Z' | '+' | '-' {
-        after
-      } else {
-        none
-      },
-      is_end: words.get(at - if has_weekday { 2 } else { 1 }) == "–",
-    })
-  }
-
-  found
-}
-
-// Returns every second that it could stand for. With no weekday, that's one of `night`.
-fn Written.meanings(self, home: Yard, night: Span) -> List<Int> {
-  in_day = (time.parse("1970-01-01T{@time}Z") else panic("{@time} isn't a time")).seconds()
-  var seconds = Set<Int>()
-  offsets = [night.start - 2 * day, night.end + 2 * day].map(
-    second => home.zone.offset_at(Moment.from_seconds(second)).seconds
-  )
-  midnight = night.start - night.start.floor_mod(day)
-  for second in [-2, -1, 0, 1, 2, 3].flat_map(
-    days => offsets.map(offset => midnight + days * day + in_day - offset)
-  ) {
-    is_right_day = if @weekday is some(name) {
-      home.format("%a", second) == name
-    } else {
-      night.has(if @is_end { second - 1 } else { second })
-    }
-
-    if is_right_day and home.format("%T", second) == @time and @fits_zone(home, second) {
-      _ = seconds.add(second)
-    }
-  }
-
-  seconds.keys()
-}
-
-fn Written.fits_zone(self, home: Yard, second: Int) -> Bool {
-  name = @zone else return true
-  offset = home.zone.offset_at(Moment.from_seconds(second))
-  if name.strip_prefix("UTC") is some(amount) {
-    read_amount(amount) == offset.seconds
-  } else {
-    name == offset.name
-  }
-}
+import ./helpers { Written, crowded_yard, find_times, month_of }
 
 // Returns whether the pass names its zones.
 fn check_times(pass: Arc, home: Yard, night: Span) -> Bool {
@@ -92,17 +28,6 @@ fn check_times(pass: Arc, home: Yard, night: Span) -> Bool {
   clocks_change = home.format("%z", first) != home.format("%z", last)
   expect written.is_empty() or has_zones == (is_doubtful or is_repeated or clocks_change)
   has_zones
-}
-
-// From passes of ten minutes to ones of several days.
-fn crowded_yard(place: Str, zone_name: Str) -> Text {
-  var file = "location {place}\nzone {zone_name}\nskyline N 20\nskyline S 5\n"
-  for number, altitude in [700, 900, 1200, 1500, 2000, 3000, 3000, 5000, 8000, 20_200, 200_000] {
-    file.add("satellite S{number} altitude={altitude} inclination={55 + 4 * number} ")
-    file.add("node={number * 53 % 360} phase={number * 71 % 360} epoch=2027-01-01T00:00:00Z\n")
-  }
-
-  file
 }
 
 test "each time given for a pass can mean only one second, however the clocks change" {
