@@ -2,7 +2,8 @@
 import printf
 import ./arc { Arc }
 import ./clock { Span }
-import ./month { Month, Night }
+import ./month { Flyover, Month, Night }
+import ./passes
 import ./strip_view
 import ./summary
 import ./yard { Yard }
@@ -11,6 +12,13 @@ pub type NightCount = Int where 1 <= it <= month.night_count
 
 // A time in one night during which a satellite can be seen, and the line that says so.
 data Part { satellite: Size, span: Span, line: Text }
+
+// The satellite can be seen throughout, and all of it is in the night.
+spec fn Part.is_true_to(self, home: Yard, night: Night) -> Bool {
+  @satellite < home.satellites.size
+    and night.span.start <= @span.start < @span.end <= night.span.end
+    and every second in @span.start..@span.end { home.track(@satellite).can_be_seen(second) }
+}
 
 // Returns the list for the month's first `count` nights.
 pub fn lines(forecast: Month, count: NightCount) -> List<Text> {
@@ -27,16 +35,81 @@ pub fn lines(forecast: Month, count: NightCount) -> List<Text> {
 
 // Returns them in the order that they appear, and on a tie, in that of the yard's satellites.
 fn night_parts(forecast: Month, night_index: Size) -> List<Part> {
+  require night_index < forecast.nights.size
+
+  claim every part in result { part.is_true_to(forecast.yard, forecast.nights[night_index]) }
+  claim misses_none(result, forecast, forecast.nights[night_index])
+  claim every i in 1..result.size {
+    (result[i - 1].span.start, result[i - 1].satellite)
+      <= (result[i].span.start, result[i].satellite)
+  }
+
   night = forecast.nights[night_index]
   var parts = List<Part>()
-  for index in night.flyovers { parts.append(pass_parts(forecast, night, index)) }
+  for done, index in night.flyovers {
+    invariant every part in parts { part.is_true_to(forecast.yard, night) }
+    invariant every earlier in night.flyovers[..done] {
+      cover(parts, forecast.flyovers[earlier], forecast.yard, night)
+    }
 
+    parts.append(pass_parts(forecast, night, index))
+  }
+
+  prove misses_none(parts, forecast, night) by { passes_suffice(parts, forecast, night_index) }
   parts.sort_by(part => (part.span.start, part.satellite))
   parts
 }
 
+// The parts have each second of the night's hours at which a satellite can be seen.
+spec fn misses_none(parts: [Part], forecast: Month, night: Night) -> Bool {
+  hours = night.sun_down else return true
+  every satellite in 0..forecast.yard.satellites.size {
+    every second in hours.start..hours.end {
+      if passes.can_leap(forecast.yard.track(satellite), forecast.searched)
+          and forecast.yard.track(satellite).can_be_seen(second) {
+        any part in parts { part.satellite == satellite and part.span.has(second) }
+      }
+    }
+  }
+}
+
+// The parts have each second of the night at which this pass can be seen.
+spec fn cover(parts: [Part], flyover: Flyover, home: Yard, night: Night) -> Bool {
+  flyover.satellite < home.satellites.size and every second in night.span.start..night.span.end {
+    if flyover.pass.span.has(second) and home.track(flyover.satellite).can_be_seen(second) {
+      any part in parts {
+        part.satellite == flyover.satellite and part.span.has(second)
+      }
+    }
+  }
+}
+
+// Each visible second is in a pass that the night lists.
+proof fn passes_suffice(parts: [Part], forecast: Month, night_index: Size) {
+  require night_index < forecast.nights.size
+
+  spec night = forecast.nights[night_index]
+
+  require every index in night.flyovers {
+    cover(parts, forecast.flyovers[index], forecast.yard, night)
+  }
+
+  claim misses_none(parts, forecast, night)
+
+  if night.sun_down is some(hours) {
+    prove forecast.searched.start <= night.span.start <= hours.start
+    prove hours.end <= night.span.end <= forecast.searched.end
+    prove every flyover in forecast.flyovers {
+      if flyover.pass.span.overlaps(hours) { cover(parts, flyover, forecast.yard, night) }
+    }
+  }
+}
+
 // A pass can be up in two nights, and each gets just its own seconds.
 fn pass_parts(forecast: Month, night: Night, index: Size) -> List<Part> {
+  claim every part in result { part.is_true_to(forecast.yard, night) }
+  claim cover(result, forecast.flyovers[index], forecast.yard, night)
+
   satellite = forecast.flyovers[index].satellite
   pass = Arc(forecast, night, index)
   seen = pass.visible_spans().filter(span => span.overlaps(night.span))
@@ -48,6 +121,9 @@ fn pass_parts(forecast: Month, night: Night, index: Size) -> List<Part> {
 
 // Each of a rough pass's lines has the warning, since any of them may be read alone.
 fn describe(span: Span, pass: Arc, home: Yard) -> Text {
+  claim result.starts_with("{pass.time(home, span.start)}–{pass.time(home, span.end)}  ")
+  claim result.ends_with(summary.warning(pass) else printf.replace_control_chars(pass.name))
+
   times = "{pass.time(home, span.start)}–{pass.time(home, span.end)}"
   places = "{summary.place(pass, span.start)} to {summary.place(pass, span.end)}"
   warning = if summary.warning(pass) is some(text) { "  {text}" } else { "" }
