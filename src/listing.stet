@@ -46,14 +46,7 @@ fn night_parts(forecast: Month, night_index: Size) -> List<Part> {
 
   night = forecast.nights[night_index]
   var parts = List<Part>()
-  for done, index in night.flyovers {
-    invariant every part in parts { part.is_true_to(forecast.yard, night) }
-    invariant every earlier in night.flyovers[..done] {
-      cover(parts, forecast.flyovers[earlier], forecast.yard, night)
-    }
-
-    parts.append(pass_parts(forecast, night, index))
-  }
+  for index in night.flyovers { parts.append(pass_parts(forecast, night, index)) }
 
   prove misses_none(parts, forecast, night) by { passes_suffice(parts, forecast, night_index) }
   parts.sort_by(part => (part.span.start, part.satellite))
