@@ -1,4 +1,6 @@
 // Runs the built program on 200 satellites and 3,600 skyline points, with the search on real cores.
+import exec
+import io
 import ./driver { Driver }
 
 const satellite_count = 200
@@ -22,7 +24,23 @@ fn large_file() -> Text {
   file + "satellite Owl altitude=500 inclination=0 node=178.2883 phase=0 epoch=2027-03-21T00:00:00Z"
 }
 
+// The list goes to a pipe, and has the times that the screen gives.
+fn check_list() {
+  program = Env.get("PROGRAM") else panic("PROGRAM isn't set")
+  io.save("yard.txt", large_file())
+  run = exec.run("{program} yard.txt --from 2027-02-19 --list 31", timeout: 120s)
+  list = run.output_if_ok()?.utf8() else panic("it ended with {run.code()}")
+  if not run.error.is_empty() or list.has('\x1b') { panic("it printed more than the list") }
+  if list.count("Night of ") != 31 { panic("it didn't list 31 nights") }
+
+  last_night = list.cut_text("Night of Sun 21 Mar\n").1 else panic("the last night is missing")
+  owl = last_night.lines().first_where(line => line.ends_with("°  Owl")) else panic("it has no Owl")
+  if not owl.starts_with("  18:31:10–18:33:30  ") { panic("it listed {owl}") }
+}
+
 fn main() {
+  check_list()
+
   var program = Driver(large_file(), "2027-02-19")
   program.wait_for("▸ Fri 19 Feb", patience: 50s)
 
