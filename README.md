@@ -6,6 +6,7 @@ A full-screen terminal program that shows a month of satellite passes over one y
     tmp/main examples/backyard.txt                      # 31 nights from tonight
     tmp/main examples/backyard.txt --from 2027-01-24
     tmp/main examples/followed.txt --elements examples/sets.txt --from 2027-01-06
+    tmp/main examples/backyard.txt --list 3             # print three nights, and exit
 
 | Key | On the strip | On an arc |
 |-|-|-|
@@ -21,6 +22,20 @@ A full-screen terminal program that shows a month of satellite passes over one y
 The rows line up by the Sun, and the ruler gives the selected night's clock times. Across a clock change, a row is marked with what to add to the ruler, such as `+1h`, or with `*` if that changes along the row. A pass whose times could be misread names the zone of each, as in `01:51:28 BST–01:05:37 GMT`.
 
 Many satellites take some seconds to work out. A line counts them meanwhile, and Ctrl-C or q stops the wait.
+
+## A list to take outside
+
+`--list N` prints the month's first N nights, from 1 to 31, as plain text in place of the screen. It needs no terminal, so you can send it to a file or a printer, and it works with `--from` and `--elements`.
+
+    $ tmp/main examples/backyard.txt --from 2027-01-15 --list 1
+    Night of Fri 15 Jan
+      18:02:43–18:03:22  NW  10° to NW  15°  ISS
+      18:05:04–18:06:47  NNW 35° to ENE 39°  ISS
+      05:40:14–05:41:35  SSW 11° to S    7°  Tiangong
+
+Each line is a visible part of a pass: when the satellite appears and fades, and where it is at those times. The lines are in the order that the parts appear, and on a tie, in that of your yard's file. A night with none says `Nothing visible`.
+
+As on the arc, times that could be misread name their day or zone, and a rough pass's lines end with its warning. A night runs from noon to noon by the Sun, so in a polar winter, a part that's visible across noon is cut there. The whole month is searched whatever N is, so many satellites take as long as they do for the screen.
 
 ## Your yard
 
@@ -71,6 +86,7 @@ The program won't start, and names the file and the line, if:
 - **Zooming** leaves the selected pass and its times as they were, and no zoom, scroll or filter changes the month's passes. If the selected pass can be seen in its night's hours, its row spans one of those seconds at any zoom.‡ That the view is centered on the longest visible part is only tested.
 - **A row's mark.** If a row is given an amount, or no mark, then the ruler's time of day plus that amount is the row's at every second. It's given `*` only if the amount changes. Looking up the zone's offsets, asking this of the right row and hours, and writing the mark, are only tested.
 - **Rough passes.** The summary is given a warning exactly if the satellite is followed and a second of the pass is more than 7 days from its epoch, with the whole days at the farthest second. A night counts as rough exactly if a pass of its own that the filters let through is. For both, a pass of more than a day is cut to the night. Putting the warning and `~` on the screen is only tested.
+- **The list.** The parts that are found for a night have only seconds of that night at which their satellites can be seen, and have every such second in its hours.†‡ They're in the order that they appear, and then in that of the satellites. The text for a part starts with the two times that it's given, and ends with its pass's warning if there is one. That a part is whole and listed once, handing it to that text, and printing each under the right heading, are only tested.
 - **Element sets.** A set is only ever made of a first and a second line with 69 columns, right checksums and one catalog number. Of the sets that were found for a number, none has a later epoch than the chosen one, whose eccentricity, drag figure and altitude, as they were read, are within the limits. The check of its date passes exactly up to 30 days either way. Finding the sets, reading their fields, refusing a tie, accepting a good set and making that check at the start are only tested.
 
 † Provided that the search's leaps over the time below the horizon are safe, which is only tested.
@@ -96,6 +112,7 @@ The proofs are about calls that return. They don't rule out a panic: indexes and
 | Reading the file | Examples, the ends of each range, generated lines, and skylines written in different orders |
 | Reading a download, and the orbit that a set gives | Known passes to the second, the ends of each range, every wrong digit, a letter in each column, a cut at each byte of a set, and the altitude against its formula |
 | The warning and `~` on the screen | Examples, each height up to 24 rows at four widths, screens against those of a hand-written twin, and each date's `~` against stepping through its passes with each filter |
+| The list as it's printed | Two nights' lines read back against a look at each second, in eight yards with clock changes, polar nights or a midnight sun. The headings, directions, heights, warnings and `--list` itself by examples |
 | The keys, which pass is selected, and the rest of the wording | Examples, and random keys at random sizes |
 | The wait at the start | In simulated time, and by test/long_start.stet, which times the built program's line and Ctrl-C with 1,000 satellites |
-| A large file | test/large.stet runs the built program on 200 satellites and 3,600 skyline points, and test/many_sets.stet times it on 30,000 sets. Memory isn't tested |
+| A large file | test/large.stet runs the built program on 200 satellites and 3,600 skyline points, on the screen and as a list, and test/many_sets.stet times it on 30,000 sets. Memory isn't tested |
