@@ -22,7 +22,7 @@ data Options {
   file: cli.File,
   from: FirstNight?,         // the first night, such as 2027-01-06 (default: tonight)
   elements: List<cli.File>,  // a download of two-line element sets
-  list: NightCount?,         // print the first N nights as plain text, and exit
+  list: NightCount?,         // just print a plain list of the first N nights
 }
 
 Options is cli.Cli {
