@@ -1,0 +1,32 @@
+# Reviews
+
+## 2027-01-07, at 6eb6c49
+
+Two small bugs, both in how a skyline line is read. None was found in the list, the passes or the screen.
+
+### Bugs
+
+**1. A height in a unit of length can still be taken for degrees.**
+- Input: examples/backyard.txt with line 18 changed to `skyline 152 90 cm wall`, and `--from 2027-01-15 --list 1`.
+- Right answer: a mistake on line 18 and exit code 1, as for `skyline 152 8 ft fence`. NOTES.md says that a name can't start with a unit of length, and rule 6 that a mistake is never guessed at.
+- What it did: it took the wall to be 90° high, and printed the list with no warning. Tiangong's 05:40:14–05:41:35 is missing. `72 inches fence` does the same. Even m and ft get through in `8 m: fence`, `8 [m]`, `8 ft; fence` and `8 ft-high fence`.
+
+**2. A second corner on a skyline line is dropped if it has a degree sign or a comma.**
+- Input: examples/backyard.txt with lines 20 and 21 replaced by `skyline 232 24 262° 35° garage`, and `--from 2027-01-16 --list 1`.
+- Right answer: a mistake on line 20 and exit code 1, as for `skyline 232 24 262 35 garage`. NOTES.md says that a name can't start with a number, or have a direction followed by one.
+- What it did: it left out the garage's ridge with no warning. The ISS is listed from 18:53:58, though it's behind the garage until 18:54:38. `skyline 232 24 garage W 35, ridge` does the same.
+
+### For the owner to decide
+
+Each of these is deliberate or documented, but could hurt.
+- **A whole day's part reads as no time at all.** With `location 78.2 15.6`, `zone Europe/Oslo` and `satellite GEO altitude=35786 inclination=0 node=0 phase=115 epoch=2027-01-01T00:00:00Z`, `--from 2027-12-20 --list 1` prints `11:57:36–11:57:36`. NOTES.md says which noon is meant. But the screen adds "Visible for 24h 0m 0s", and the list has nothing to tell it by. Should such a line name its weekdays?
+- **One night's list takes as long as the month's.** For 9,000 low satellites on four cores, `--list 1` took 153 s and 551 MB, with no output meanwhile, and `--list 31` took 176 s. For 100 geostationary ones it took 13 s.
+- **`skyline 152 8 foot fence` is read as 8°.** A test allows "foot" and "yard", for names such as "foot of the hill".
+- **A download that's cut off between sets goes unnoticed.** If the cut takes the ISS's latest set, an older one serves. With only the older set of examples/sets.txt, 6 January's pass moves by 24 minutes. It's marked as rough there, but wouldn't be if the older set were within 7 days. Passing over a last title is settled.
+- **The time zones' rules are those of the build.** Havana and Casablanca are an hour apart between the built-in 2026f rules and the 2025b ones. After such a change, an old build is an hour off with no warning, and README.md doesn't say so.
+
+### What was tried
+- **The list against a separate model** that looks at every second: three nights in each of 400 random yards, with walls, both poles, the date line, clock changes, `dark 0`, altitudes from 100 to 1,500,000 km, and followed sets with the strongest drag. In 371 yards, all 5,320 lines agreed in their times, places, order and warnings. The other 29 were in Havana or Casablanca, where the model had the older zone rules, so they weren't compared further.
+- **The command line:** odd values of N, options in any order, the years 1 and 9998, files through links and pipes, the list piped back in, a full or closed output, and signals during the search.
+- **Yards and downloads:** names with control characters and other scripts, text that resembles a unit, a corner or a set, odd epochs and zones, and downloads that were doubled, reversed, cut, empty, in HTML, in UTF-16 or with other line ends.
+- **The screen:** 100 random keys in each of 80 of those yards, while resizing from 1×1 to 300×70, with no panic or hang. The strip and the arc were read by eye for rough passes and a polar night.
