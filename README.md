@@ -77,23 +77,29 @@ The program won't start, and names the file and the line, if:
 
 ## What's proved
 
-- **Sights.** A second is judged visible exactly when the satellite is sunlit, above the skyline and in a dark sky. Any other color gives a true reason: the skyline first, then the shadow, and then twilight.
-- **The month.** Each pass is given to the satellite that flies it, with every second as it was judged. None is split, at midnight or elsewhere, or found twice. None is missed or starts late.†
-- **Nights.** The 31 nights follow each other with no gap. Each lists the passes that are up in its hours, once each and in the order that they rise.‡
-- **The strip.** At any zoom and with either filter, a column's color is how one of the shown satellites looks at one of its seconds. No second of the night's hours that the filters let through looks better than its column, so a visible one in those hours is never hidden.†‡ Zoomed out, a row spans all of its night's hours.
-- **A pass's times.** The summary and the arc are given the selected pass's own satellite, rise, set and highest second. Its moments are exactly the seconds at which its look changes, and its visible times exactly those at which it can be seen.† A pass of more than a day is cut to the selected night.
-- **The summary** names that satellite, gives the rise and set of a pass of up to a day, and says "Visible" exactly if the pass can be seen.
-- **Zooming** leaves the selected pass and its times as they were, and no zoom, scroll or filter changes the month's passes. If the selected pass can be seen in its night's hours, its row spans one of those seconds at any zoom.‡ That the view is centered on the longest visible part is only tested.
-- **A row's mark.** If a row is given an amount, or no mark, then the ruler's time of day plus that amount is the row's at every second. It's given `*` only if the amount changes. Looking up the zone's offsets, asking this of the right row and hours, and writing the mark, are only tested.
-- **Rough passes.** The summary is given a warning exactly if the satellite is followed and a second of the pass is more than 7 days from its epoch, with the whole days at the farthest second. A night counts as rough exactly if a pass of its own that the filters let through is. For both, a pass of more than a day is cut to the night. Putting the warning and `~` on the screen is only tested.
-- **The list.** The parts that are found for a night have only seconds of that night at which their satellites can be seen, and have every such second in its hours.†‡ They're in the order that they appear, and then in that of the satellites. The text for a part starts with the two times that it's given, and ends with its pass's warning if there is one. That a part is whole and listed once, handing it to that text, and printing each under the right heading, are only tested.
-- **Element sets.** A set is only ever made of a first and a second line with 69 columns, right checksums and one catalog number. Of the sets that were found for a number, none has a later epoch than the chosen one, whose eccentricity, drag figure and altitude, as they were read, are within the limits. The check of its date passes exactly up to 30 days either way. Finding the sets, reading their fields, refusing a tie, accepting a good set and making that check at the start are only tested.
+The proofs cover the answers that the program works out. For every rule below, the steps before and after that are only tested:
+- reading your yard's file and a download's figures, and the astronomy that places the Sun, the shadow, the skyline and each satellite
+- writing a second as a time on your clocks, and putting the answers on the screen or the page
 
-† Provided that the search's leaps over the time below the horizon are safe, which is only tested.
+A night runs from noon to noon by the Sun, and its *hours* from sunset to sunrise. A pass of more than a day is described, and judged rough, a night at a time.
 
-‡ That a night's hours run from sunset to sunrise is only tested, as are its date and which date the month starts on.
+- **What counts as visible.** A satellite is called visible exactly when it's sunlit, above the skyline and in a dark sky. Otherwise it's given a true reason: the skyline first, then the shadow, and then twilight.
+- **Passes.** Each belongs to the right satellite, and is right at every second. None is split, at midnight or elsewhere, or found twice. None is missed or starts late.†
+- **Nights.** The 31 nights follow each other with no gap. Each has the passes that are up in its hours, once each and in the order that they rise.‡
+- **The strip.** At any zoom and with either filter, a column's color is how one of the shown satellites really looks at one of its seconds. No second in the night's hours that the filters let through looks better than its column, so a visible one is never hidden.†‡ Zoomed out, a row spans all of its night's hours.
+- **A pass's times.** The summary and the arc get the selected pass's own rise, set and highest second.† They get exactly the seconds at which its look changes, and those at which it can be seen.
+- **The summary** names the right satellite, gives the rise and set of a pass of up to a day, and says "Visible" exactly if the pass can be seen.
+- **Zooming** keeps the selected pass and its times, and no zoom, scroll or filter changes any pass. If the selected pass can be seen in its night's hours, some of that is in view at any zoom.‡ That the view is centered on the longest visible part is only tested.
+- **A row's mark.** Adding a row's amount to the ruler gives that row's time of day at every second, and a row with no mark needs nothing added. A row gets `*` only if no one amount would do. Looking up the zone's offsets, and matching each mark to its row and the hours in view, are only tested.
+- **Rough passes.** A followed satellite's pass gets the warning exactly if any of it is more than 7 days from the epoch, and the warning's count of days is right. A hand-written orbit never gets it. A night counts as rough exactly if the filters let one of its rough passes through.
+- **The list.** The parts found for a night have every visible second of its hours.†‡ They have no second that isn't visible, or isn't that night's. They're in the order that they appear, and on a tie, in that of your satellites. That each is whole, and is printed once under the right night with its own times, places, name and warning, is only tested.
+- **Element sets.** A set is used only if its two lines have 69 columns, right checksums and the same catalog number. The chosen set has the latest epoch of those found for its number, and its eccentricity, drag figure and altitude are within the limits. The check of its date allows exactly 30 days either way. Finding every set, reporting a damaged one, refusing a tie, accepting a good one and checking the date at the start are only tested.
 
-The proofs are about calls that return. They don't rule out a panic: indexes and overflow are checked at run time.
+† To save time, the search leaps ahead while a satellite is below the horizon. That it never leaps past a rise is only tested.
+
+‡ Finding each night's sunset and sunrise is only tested, as are its date and which night the month starts on.
+
+The proofs don't rule out a crash: indexes and overflow are checked as the program runs.
 
 ## What's only tested
 
