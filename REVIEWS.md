@@ -1,5 +1,27 @@
 # Reviews
 
+## 2027-01-07, second review, at 7eff883
+
+No new bug was found. The code is as it was for the review below, so its two bugs are still open.
+
+### For the owner to decide
+
+README.md or NOTES.md allows each of these, but they could hurt. The first four give wrong times with no warning.
+- **Walls that are listed counterclockwise can still be read inside out.** With lines 7 to 25 of examples/backyard.txt reversed, the file is refused. Add `skyline 180 7` at its end, and it's accepted, since the *whole* list no longer runs that way. `--from 2027-01-15 --list 1` then gives the ISS as 18:03:22–18:06:47, which starts just as it goes behind the house. A lone house, as `skyline 200 0`, `200 60`, `160 60` and `160 0`, is read as the only gap in the sky, and that night has "Nothing visible". A real gap is written the same way.
+- **A skyline's name can swallow a satellite.** If `cat` joins two files and the first has no last line end, a line can read `skyline 320 28 housesatellite ISS altitude=420 …`. The ISS is then left out. Should a name with `altitude=` or `catalog=` in it be a mistake?
+- **The location and the zone aren't checked against each other.** Without its minus sign, the example's `location 40.015 105.270` is in Asia, and 15 January lists the ISS at a believable 04:55:40 in Denver's time. `zone Etc/GMT-7`, which is seven hours *ahead* of UTC, is accepted for Boulder too. Should clocks that are many hours off the Sun get a warning?
+- **A hand-written epoch can be any distance away.** With 2026 for 2027 in the example's ISS, 15 January's two parts become one, at 18:22:48–18:28:14. Only a followed satellite is ever called rough.
+- **The latest set serves even if another is nearer the month.** With examples/followed.txt and sets.txt, `--from 2026-12-28` gives rough times, though the download has the ISS's set for that very day. `--from 2026-12-03` is refused with "ISS needs a set from nearer that date", though that set is near enough, and works once the later one is deleted.
+- **The mouse wheel doesn't scroll the strip,** though it does move through the arc's moments. The program takes the mouse on both screens, so in most terminals, selecting a time to copy needs Shift.
+
+### What was tried
+- **README.md's figures for how far passes stray,** against SGP4, the usual model for element sets, checked on its published example. Eight made-up low orbits were tried for a month, and seven had visible parts. Within a week of the epoch, the nearly round ones agreed to 12 s, and a yard 1,650 m up added 2 s. Rough passes were off by up to 4 minutes. At an eccentricity of 0.01, times were off by up to 70 s at the ISS's height and 90 s at 850 km. Nine listed parts weren't visible by SGP4, and all only grazed the skyline. That fits README.md.
+- **The built program on a terminal:** Ctrl-Z and `fg`, a hangup and other signals, both during the wait and after it. Also the mouse, a size of 0×0, no colors, redirected input and output, and names with wide or control characters.
+- **Keys typed during the wait:** in 25 runs of up to 330 random keys, typed from the start until the strip had appeared, the screen ended just as it did when they were typed afterward.
+- **Stepping against the list:** in five yards, with clock changes and high orbits, `v` and → came to exactly the list's 782 parts, under the same nights. Going back with ← at the closest zoom gave the same passes.
+- **Which night is tonight, and the dates:** at the home city of each of 418 zones, by the real clock, against a separate model. The 31 headings were right in each, across both clock changes and a leap day.
+- **A crowded screen:** eight visible parts in the repeated hour, where the cut summary ends with `…`, and seven at widths down to 50. With 3,000 satellites, each key took at most 0.14 s.
+
 ## 2027-01-07, at 6eb6c49
 
 Two small bugs, both in how a skyline line is read. None was found in the list, the passes or the screen.
