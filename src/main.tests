@@ -3,7 +3,7 @@ import sockets { FakeSignals }
 import system { FakeDisk, FakeEnv, FakeLog, FakeStdin, FakeStdout }
 import unix { FakeTerminal }
 import extra/tui
-import ./helpers { backyard_file, followed_file, midnight_file, sets_file }
+import ./helpers { backyard_file, followed_file, midnight_file, moved, sets_file }
 
 fn disk_with_yard() -> FakeDisk {
   var disk = FakeDisk.new()
@@ -216,4 +216,55 @@ test "a mistake in the yard's file or a download is reported in place of the lis
   )
   expect run_in_pipe(file, "--list 1 {options}") == 1 and Stdout.out.is_empty()
   expect Log.lines.size == 1 and Log.lines[0].starts_with("passes: {message}")
+}
+
+// Returns the mistake that stops the program, which has to be the same with --list or without.
+fn refusal(yard_text: Str, first: Str = "2027-01-15") -> Text {
+  expect run_in_pipe(yard_text, "--from {first} --list 1") == 1
+  expect run_in_pipe(yard_text, "--from {first}") == 1
+  expect Stdout.out.is_empty() and Log.lines.size == 2 and Log.lines[0] == Log.lines[1]
+  Log.lines[0]
+}
+
+// Returns what's listed for the night of 15 January.
+fn one_night(yard_text: Str) -> Text {
+  expect run_in_pipe(yard_text, "--from 2027-01-15 --list 1") == 0 and Log.lines.is_empty()
+  replace(edit Stdout.out, []).into_text() else panic("the list is text")
+}
+
+test "a location that's far from its zone is refused" {
+  (place, zone_name, first) = each(
+    ("40.015 105.270", "America/Denver", "2027-01-15"),
+    ("40.015 -105.270", "Etc/GMT-7", "2027-01-15"),
+    ("40 -44.9", "America/Denver", "2027-01-15"),
+    ("40 -44.9999", "America/Denver", "2027-01-15"),
+    ("40 -165.1", "America/Denver", "2027-01-15"),
+    ("79.9 105", "America/Denver", "2027-01-15"),
+    ("40 -165", "America/Denver", "2027-07-15"),
+    ("40 -165", "America/Denver", "2027-03-14"),  // The clocks went forward that morning.
+    ("40 -105", "Europe/London", "2027-01-15"),   // It only happens to agree with UTC.
+  )
+  expect refusal(moved(place, zone_name), first)
+    == "passes: line 2: the clocks in {zone_name} are more than 4 hours from the Sun's time here, so check the zone and the longitude (west longitudes are negative)"
+}
+
+test "a zone suits a yard within four hours of it, or near a pole" {
+  (place, zone_name) = each(
+    ("40 -45", "America/Denver"),
+    ("40 -165", "America/Denver"),
+    ("80 105", "America/Denver"),
+    ("1.87 -157.4", "Pacific/Kiritimati"),
+    ("39.5 76", "Asia/Shanghai"),
+  )
+  expect one_night(moved(place, zone_name)).starts_with("Night of Fri 15 Jan\n")
+}
+
+test "UTC suits any yard" {
+  expect one_night(moved("40.015 -105.270", each("UTC", "Etc/UTC"))) == """
+    Night of Fri 15 Jan
+      01:02:43–01:03:22  NW  10° to NW  15°  ISS
+      01:05:04–01:06:47  NNW 35° to ENE 39°  ISS
+      12:40:14–12:41:35  SSW 11° to S    7°  Tiangong
+
+    """
 }
