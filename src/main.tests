@@ -1,9 +1,12 @@
 // These tests run the real main on a fake terminal. Time is simulated, so waiting takes no time.
+import random
 import sockets { FakeSignals }
 import system { FakeDisk, FakeEnv, FakeLog, FakeStdin, FakeStdout }
+import time
+import tzdata
 import unix { FakeTerminal }
 import extra/tui
-import ./helpers { backyard_file, followed_file, midnight_file, moved, sets_file }
+import ./helpers { at, backyard_file, followed_file, midnight_file, moved, sets_file }
 
 fn disk_with_yard() -> FakeDisk {
   var disk = FakeDisk.new()
@@ -267,4 +270,31 @@ test "UTC suits any yard" {
       12:40:14–12:41:35  SSW 11° to S    7°  Tiangong
 
     """
+}
+
+// A night starts at noon by the Sun, so clocks within four hours of it show from 8 to 4 then.
+test "a yard loads exactly if its clocks suit it, in any zone and on any date" {
+  run_as_written()
+  zone_names = tzdata.names()
+  var rng = random.new(1)
+  for _ in 0..300 {
+    zone_name = if rng.below(20) == 0 { "UTC" } else { zone_names[rng.below(zone_names.size)] }
+    (latitude, longitude) = (rng.below(181) - 90, F64(rng.below(3601) - 1800) / 10.0)
+    first = time.date(Moment.from_seconds(at("1900-01-01T00:00:00Z") + rng.below(5_000_000_000)))
+    file = moved("{latitude} {longitude}", zone_name)
+    Fs.files["yard.txt"] = copy file.bytes
+    Env.arguments = ["yard.txt", "--from", "{first}"]
+    is_loaded = {
+      _ = load(cli.read<Options>("passes"))
+      true
+    } catch yard.Mistake { line: 2, .. } {
+      false
+    }
+
+    home = Yard { ..yard.parse(file), satellites: [] }
+    noon = Month(home, first).nights[0].span.start
+    is_near = "08:00:00" <= home.format("%T", noon) <= "16:00:00"
+    is_utc = zone_name.trim_prefix("Etc/") is "UTC" | "UCT" | "Universal" | "Zulu"
+    expect is_loaded == (is_near or is_utc or latitude.abs() >= 80)
+  }
 }
