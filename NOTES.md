@@ -46,6 +46,7 @@
 - A label with no room on the arc is left out. Its moment is still in the list below.
 - If the month isn't ready within half a second, a line counts the satellites that are done. From then on Ctrl-C or q ends the wait, even if it was typed earlier, and other keys are kept for the strip.
 - Esc followed at once by another key is two keys, so Alt and a letter counts as Esc and that letter.
+- UTC suits any yard under its other names too, such as Etc/UTC. A zone that only agrees with it, such as GMT, is checked like any other.
 - The yard is at sea level. With no skyline lines, its horizon is open.
 - A direction can have two heights, and a third is a mistake. 0 and 360 are one direction, and if both are given, 360 is the wall's west side.
 - Skyline lines can come in any order. But a wall is a mistake if another skyline line is between its two, or if the whole list runs counterclockwise.

@@ -49,6 +49,14 @@ As on the arc, times that could be misread name their day or zone, and a rough p
 
 Straight lines join the skyline's points, clockwise all the way around. Give a wall's two heights on neighboring lines, in the order that you meet them as you turn clockwise. An orbit's `altitude` is in kilometers and its angles are in degrees. At the time `epoch`, `node` is the right ascension of its ascending node, and `phase` is how far the satellite is past that node.
 
+A mistake in the file stops the program, which names the line and exits with 1. These slips would give believable times, so they count as mistakes too:
+
+| The rule | What it can't catch |
+|-|-|
+| **The zone has to suit the location.** When the first night starts, its clocks can't be more than four hours from the yard's mean solar time, leaving out whole days. West longitudes are negative. `zone UTC` suits any yard, and any zone suits a yard at 80° or more, north or south | A longitude with the wrong sign near Greenwich or the date line, or a latitude with the wrong sign |
+
+The zones' rules are those of the build. If your country changes its clocks' rules, the times will be off, with no warning, until you build again with a Stet that has the new ones.
+
 Times are worked out to the second for these circular orbits, which drift with the Earth's bulge. Refraction is left out, and so is drag for a hand-written orbit, so a real satellite will stray from them over a month. The shadow is that of a round Earth with no air, which usually moves a fade by a few seconds, and by minutes if the satellite only grazes it. The Sun's place is good to 0.01° from 1950 to 2050, and is less sure outside those years.
 
 ## Following real satellites
@@ -116,6 +124,7 @@ The proofs don't rule out a crash: indexes and overflow are checked as the progr
 | The arc's picture | The path of 100 passes against each second, each column of 200 skylines, and the labels by examples |
 | The colors | Nothing on either screen has the color of its background, on terminals with 16, 256 and all colors |
 | Reading the file | Examples, the ends of each range, generated lines, and skylines written in different orders |
+| Whether the zone suits the location | The ends of the limit, and 300 drawn places, zones and dates against what the clocks show at solar noon |
 | Reading a download, and the orbit that a set gives | Known passes to the second, the ends of each range, every wrong digit, a letter in each column, a cut at each byte of a set, and the altitude against its formula |
 | The warning and `~` on the screen | Examples, each height up to 24 rows at four widths, screens against those of a hand-written twin, and each date's `~` against stepping through its passes with each filter |
 | The list as it's printed | Two nights' lines read back against a look at each second, in eight yards with clock changes, polar nights or a midnight sun. The headings, directions, heights, warnings and `--list` itself by examples |

@@ -73,6 +73,7 @@ fn load(options: Options) -> (Yard, FirstNight) {
 
   home = yard.parse(text, Catalog(sets))
   first = options.from else month.tonight(home, Clock.now().seconds())
+  home.check_zone(month.solar_noon(home, first))
   home.check_dates(first)
   (home, first)
 }

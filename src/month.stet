@@ -268,13 +268,13 @@ fn up_during(flyovers: [Flyover], hours: Span) -> List<Size> {
 
 // Returns the yard's mean solar noon that's nearest to noon on its clocks. Dividing nights there
 // keeps each one whole and 24 hours long, whatever the time zone does.
-fn solar_noon(home: Yard, date: Date) -> Int {
+pub fn solar_noon(home: Yard, date: Date) -> Int {
   noon = LocalTime { date, time: TimeOfDay { hour: 12, minute: 0, second: 0, ms: 0 } }
   by_clock = match home.zone.to_moment(noon) {
     :unique(moment) | :ambiguous(moment, _) | :skipped(_, moment) => moment.seconds()
   }
 
-  turned = (180.0 - home.longitude) / 360.0 * F64(clock.day)
+  turned = (180.0 - home.location.longitude) / 360.0 * F64(clock.day)
   in_utc_day = turned.round().to_int() else panic("a longitude is finite")
 
   // Of two that are as near, the earlier is the one that's on this date.

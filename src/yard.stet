@@ -3,6 +3,7 @@ import time
 import tzdata
 import zone { Zone }
 import ./catalog { Catalog, Chosen }
+import ./clock
 import ./compass
 import ./download
 import ./earth { Site }
@@ -13,10 +14,17 @@ import ./skyline { Corner, Skyline }
 // The end of civil twilight.
 const usual_dark_depth = 6.0
 
+// How far a zone's clocks may be from the yard's mean solar time, unless it's this near a pole.
+const max_hours_off = 4
+const polar_latitude = 80.0
+
 // `set` is none if the orbit is hand-written.
 pub data Satellite { name: Text, orbit: Orbit, set: Chosen? = none }
 
-pub data Yard { sky: Sky, longitude: F64, zone: Zone, satellites: List<Satellite> }
+// In degrees north and east, with the line of the file that gives it.
+pub data Location { latitude: F64, longitude: F64, line: Int }
+
+pub data Yard { sky: Sky, location: Location, zone: Zone, satellites: List<Satellite> }
 
 pub fn Yard.track(self, satellite: Size) -> Track {
   claim identical(result.sky, @sky) and identical(result.orbit, @satellites[satellite].orbit)
@@ -39,6 +47,22 @@ pub fn Yard.follows_any(self) -> Bool { @satellites.any(satellite => satellite.s
 pub fn Yard.check_dates(self, first: time.Date) {
   for satellite in @satellites {
     if satellite.set is some(set) { set.check_date(satellite.name, first) }
+  }
+}
+
+// Fails if the clocks are too far from the Sun at `second` for the zone to be this yard's.
+pub fn Yard.check_zone(self, second: Int) {
+  offset = @zone.offset_at(Moment.from_seconds(second))
+  if offset.name == "UTC" or @location.latitude.abs() >= polar_latitude { return }
+
+  // The clocks keep the solar time of this meridian, and an hour is 15° from it.
+  meridian = 360.0 * F64(offset.seconds) / F64(clock.day)
+  if compass.turn(meridian, @location.longitude).abs() > 15.0 * F64(max_hours_off) {
+    name = @zone.name() else panic("a zone is loaded by its name")
+    fail Mistake {
+      line: @location.line,
+      message: "the clocks in {name} are more than {max_hours_off} hours from the Sun's time here, so check the zone and the longitude (west longitudes are negative)",
+    }
   }
 }
 
@@ -67,7 +91,7 @@ const punctuation = ascii_set(".,()")
 
 // What the lines so far have said.
 type Draft {
-  location: (F64, F64)? = none,
+  location: Location? = none,
   zone: Zone? = none,
   dark_depth: F64? = none,
   corners: List<Corner> = [],
@@ -81,7 +105,7 @@ pub fn parse(text: Str, sets: Catalog = Catalog([])) -> Yard {
   var draft = Draft {}, corner_lines = List<Int>()
   for index, line in text.trim_prefix("\u{feff}").lines() {
     (content, _comment) = line.cut('#')
-    draft.read(content.words().list(), sets) catch BadLine(e) {
+    draft.read(content.words().list(), index + 1, sets) catch BadLine(e) {
       fail Mistake {
         line: index + 1,
         message: e.message,
@@ -99,29 +123,30 @@ pub fn parse(text: Str, sets: Catalog = Catalog([])) -> Yard {
     }
   }
 
-  (latitude, longitude) = draft.location else fail missing("location")
+  location = draft.location else fail missing("location")
   local_zone = draft.zone else fail missing("zone")
   if draft.satellites.is_empty() { fail missing("satellite") }
   Yard {
     sky: Sky {
-      site: Site(latitude, longitude),
+      site: Site(location.latitude, location.longitude),
       skyline: Skyline(draft.corners),
       dark_depth: draft.dark_depth else usual_dark_depth,
     },
-    longitude,
+    location,
     zone: local_zone,
     satellites: draft.satellites,
   }
 }
 
-fn Draft.read(edit self, words: [Str], sets: Catalog) {
+fn Draft.read(edit self, words: [Str], line: Int, sets: Catalog) {
   keyword = words.first() else return
   rest = words[1..]
   match keyword {
     "location" => {
       [north, east] = rest else fail expected("location LATITUDE LONGITUDE")
       if @location is not none { fail repeated(keyword) }
-      @location = (number(:latitude, north), number(:longitude, east))
+      (latitude, longitude) = (number(:latitude, north), number(:longitude, east))
+      @location = Location { latitude, longitude, line }
     }
     "zone" => {
       [name] = rest else fail expected("zone NAME")
