@@ -298,3 +298,38 @@ test "a yard loads exactly if its clocks suit it, in any zone and on any date" {
     expect is_loaded == (is_near or is_utc or latitude.abs() >= 80)
   }
 }
+
+const usual_night = """
+  Night of Fri 15 Jan
+    18:02:43–18:03:22  NW  10° to NW  15°  ISS
+    18:05:04–18:06:47  NNW 35° to ENE 39°  ISS
+    05:40:14–05:41:35  SSW 11° to S    7°  Tiangong
+
+  """
+
+// Returns the example's file, with `text` in place of its lines from `first` to `last`.
+fn with_lines(first: Int, last: Int, text: Str) -> Text {
+  lines = backyard_file.lines()
+  (lines[..first - 1] + [text] + lines[last..]).join("\n")
+}
+
+test "a length is refused as a height" {
+  rest = each(
+    "90 cm wall",
+    "72 inches fence",
+    "72 in",
+    "8 Foot fence",
+    "3 yard hedge",
+    "8 m: fence",
+    "8 [m]",
+    "8 ft-high fence",
+    "90 centimetres",
+  )
+  expect refusal(with_lines(18, 18, "skyline 152 {rest}"))
+    .starts_with("passes: line 18: expected a height in degrees above the horizon, not ")
+}
+
+test "a name may start like a unit, or have one later on" {
+  name = each("mast", "inn", "footpath", "hill foot")
+  expect one_night(with_lines(18, 18, "skyline 152 7 {name}")) == usual_night
+}
