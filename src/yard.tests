@@ -117,6 +117,42 @@ test "a height in meters or feet isn't taken for degrees" {
     == "accepted"
 }
 
+fn unit_spellings() -> List<Text> {
+  var units: List<Text> = ["mm", "cm", "m", "in", "ft", "yd", "yds"]
+  units.extend(["inch", "inches", "foot", "feet", "yard", "yards"])
+  for prefix in ["milli", "centi", ""] {
+    for ending in ["er", "re", "ers", "res"] { units.push("{prefix}met{ending}") }
+  }
+
+  units
+}
+
+test "a name is refused exactly if its first run of letters is a unit, however that's set off" {
+  var rng = random.new(1)
+  marks = " !\"$%&'()*+,-./:;<=>?@[\\]^_`\{|}~°–“”（）\u{a0}".char_list()
+  for unit in unit_spellings() {
+    for _ in 0..40 {
+      var before = "", word = "", after = ""
+      for _ in 0..rng.below(4) { before.push_char(marks[rng.below(marks.size)]) }
+      for letter in unit.bytes {
+        word.push_char(Char(if rng.below(2) == 0 { letter } else { letter.upper_ascii() }))
+      }
+
+      for _ in 0..rng.below(4) { after.push_char(marks[rng.below(marks.size)]) }
+      if not after.is_empty() and rng.below(2) == 0 { after.add("high") }
+
+      start = "{place}{station}\nskyline S 8 {before}"
+      expect complaint("{start}{word}{after}").starts_with("4: expected a height in degrees")
+
+      // A letter of any script makes it another word.
+      letter = ["x", "é", "ß", "木"][rng.below(4)]
+      for other in [word + letter, letter + word, "{letter} {word}"] {
+        expect complaint("{start}{other}{after}") == "accepted"
+      }
+    }
+  }
+}
+
 // Each of these is a garage from south to west, whose walls would be built back to front.
 test "a wall is refused if the order of the lines doesn't say which side is which" {
   (corners, line, direction) = each(
