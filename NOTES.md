@@ -50,7 +50,8 @@
 - The yard is at sea level. With no skyline lines, its horizon is open.
 - A direction can have two heights, and a third is a mistake. 0 and 360 are one direction, and if both are given, 360 is the wall's west side.
 - Skyline lines can come in any order. But a wall is a mistake if another skyline line is between its two, or if the whole list runs counterclockwise.
-- A skyline name is free text. But it can't start with a number, or have a direction followed by one, since that looks like a second corner. Nor can it start with a unit of length, such as m or ft.
+- A skyline name is free text. But it can't start with a number, or have a direction followed by one, since that looks like a second corner.
+- A letter of any script continues a name's first run of letters, so "mélèze" doesn't start with the unit m.
 - An orbit's altitude has to be from 100 to 1,500,000 km.
 - A followed satellite's radius is the one at which n × (1 + ¾ J2 (R/a)² (3 cos² i − 1)) is its set's mean motion, and stays fixed. Its phase is the argument of perigee plus the mean anomaly, and is ahead by D × d² turns at d days from the epoch, before or after.
 - A catalog number's letter can be in either case. It isn't turned into digits, so A0001 isn't 100001.

@@ -1,6 +1,7 @@
 // Reads the file in which the user describes her yard and her satellites.
 import time
 import tzdata
+import unicode
 import zone { Zone }
 import ./catalog { Catalog, Chosen }
 import ./clock
@@ -86,8 +87,12 @@ table Quantity | low: F64           | high: F64 {
 const orbit_keys = ["altitude", "inclination", "node", "phase", "epoch"]
 
 // After a skyline's height, these would pass for the start of its name.
-const length_units = ["m", "meter", "meters", "metre", "metres", "ft", "feet", "yd", "yards"]
-const punctuation = ascii_set(".,()")
+const length_units = [
+  "mm", "millimeter", "millimeters", "millimetre", "millimetres",
+  "cm", "centimeter", "centimeters", "centimetre", "centimetres",
+  "m", "meter", "meters", "metre", "metres",
+  "in", "inch", "inches", "ft", "foot", "feet", "yd", "yds", "yard", "yards",
+]
 
 // What the lines so far have said.
 type Draft {
@@ -183,7 +188,7 @@ fn Draft.add_corner(edit self, take corner: Corner) {
 fn read_corner(words: [Str]) -> Corner {
   [direction, height, ..] = words else fail expected("skyline DIRECTION HEIGHT")
 
-  if words.get(2) is some(unit) and length_units.has(unit.trim_chars(punctuation).lower_ascii()) {
+  if find_unit(words[2..]) is some(unit) {
     fail expected("a height in degrees above the horizon, not {height} {unit}")
   }
 
@@ -196,6 +201,19 @@ fn read_corner(words: [Str]) -> Corner {
     height: number(:height, height),
     label: words[2..].join(" "),
   }
+}
+
+// If the name's first run of letters is a unit, returns the word that it's in.
+fn find_unit(name: [Str]) -> Str? {
+  for word in name {
+    composed = unicode.nfc(word)  // An accent that's typed apart mustn't end the run.
+    runs = unicode.split_where(composed, char => not unicode.is_letter(char))
+    if runs.first_where(run => not run.is_empty()) is some(first) {
+      return if length_units.has(first.lower_ascii()) { word } else { none }
+    }
+  }
+
+  none
 }
 
 // A name that starts with a number, or has a direction and then a number, is more likely to be a

@@ -110,10 +110,10 @@ test "a second corner on a line isn't taken for a name" {
 }
 
 test "a height in meters or feet isn't taken for degrees" {
-  unit = each("m", "M", "meters", "metres", "ft", "ft.", "feet", "Feet,", "yards")
+  unit = each("m", "M", "meters", "metres", "ft", "ft.", "feet", "Feet,", "yards", "yard", "foot")
   expect complaint("skyline S 8 {unit}{each("", " garage")}")
     == "1: expected a height in degrees above the horizon, not 8 {unit}"
-  expect complaint("{place}{station}\nskyline S 8 {each("mast", "yard light", "foot of the hill")}")
+  expect complaint("{place}{station}\nskyline S 8 {each("mast", "mélèze", "In\u{303}igo's")}")
     == "accepted"
 }
 
