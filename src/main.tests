@@ -333,3 +333,28 @@ test "a name may start like a unit, or have one later on" {
   name = each("mast", "inn", "footpath", "hill foot")
   expect one_night(with_lines(18, 18, "skyline 152 7 {name}")) == usual_night
 }
+
+test "a skyline with walls is refused at the first line that takes it past a full turn" {
+  reversed = with_lines(7, 25, backyard_file.lines()[6..25].reversed().join("\n"))
+  (file, line) =
+    each((reversed + "\nskyline 180 7", 11), (reversed, 11), (backyard_file + "skyline 180 7", 31))
+  expect refusal(file)
+    == "passes: line {line}: this takes the skyline past a full turn, so list it clockwise, once around, with a wall's two lines together"
+}
+
+test "a clockwise skyline may gain a corner in its place, or start anywhere" {
+  lines = backyard_file.lines()
+  file = each(
+    with_lines(18, 18, "skyline 152 7\nskyline 180 7"),
+    with_lines(7, 25, (lines[18..25] + lines[6..18]).join("\n")),
+  )
+  expect one_night(file) == usual_night
+}
+
+test "a skyline with no wall may come in any order" {
+  lines = ["skyline W 20", "skyline S 7", "skyline E 30", "skyline N 10"]
+  var shuffled = copy lines
+  for at in 1..4 { shuffled.swap(at, each(0..=at)) }
+  expect one_night(with_lines(7, 25, shuffled.join("\n")))
+    == one_night(with_lines(7, 25, lines.join("\n")))
+}
