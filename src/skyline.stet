@@ -15,6 +15,10 @@ pub fn Skyline.new(corners: [Corner]) -> Skyline {
 // A wall's first corner is the one that's reached first going clockwise. That can't be trusted if
 // its corners are apart, or the list runs the other way. Returns the second corner of such a wall.
 pub fn find_unclear_wall(corners: [Corner]) -> Size? {
+  claim if result is none and has_wall(corners) {
+    never_turns_back(corners.map(corner => compass.normalize(corner.azimuth)))
+  }
+
   is_backward = runs_counterclockwise(corners)
   var firsts = Map<u64, Size>()  // By the bits of their azimuth, with -0 as 0.
   for at, corner in corners {
@@ -24,6 +28,28 @@ pub fn find_unclear_wall(corners: [Corner]) -> Size? {
 
   none
 }
+
+// A wall that's written as 0 and 360 doesn't count, since those say which side is which.
+spec fn has_wall(corners: [Corner]) -> Bool {
+  any i in 0..corners.size {
+    any j in i + 1..corners.size {
+      corners[i].azimuth == corners[j].azimuth and corners[i].height != corners[j].height
+    }
+  }
+}
+
+// No three of the directions, wherever they are in the list, are in counterclockwise order.
+spec fn never_turns_back(directions: [F64]) -> Bool {
+  every k in 0..directions.size {
+    every j in 0..k {
+      every i in 0..j {
+        not are_counterclockwise(directions[i], directions[j], directions[k])
+      }
+    }
+  }
+}
+
+spec fn are_counterclockwise(a: F64, b: F64, c: F64) -> Bool { c < b < a or a < c < b or b < a < c }
 
 // Going once around that way, the direction falls at every step but the one across north.
 fn runs_counterclockwise(corners: [Corner]) -> Bool {

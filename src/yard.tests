@@ -212,6 +212,51 @@ test "a skyline is read as it stands or is refused, from any start and going eit
   }
 }
 
+// A slow model, in which someone turns clockwise to face each line's direction and height in turn.
+// Returns the number of the line that's at fault, or none if the skyline is good.
+fn line_at_fault(lines: [(Int, Int)]) -> Int? {
+  for at, (direction, _) in lines {
+    if lines[..at].count(other => other.0 % 360 == direction % 360) == 2 { return at + 1 }
+  }
+
+  var has_wall = false, parted: Int? = none
+  for at, (direction, height) in lines {
+    if lines[..at].find_where(other => other.0 == direction and other.1 != height)
+        is some(partner) {
+      has_wall = true
+      if partner != at - 1 { parted = parted else (at + 1) }
+    }
+  }
+
+  if not has_wall { return none }
+  var turned = 0
+  for at, (direction, _) in lines {
+    while (lines[0].0 + turned - direction) % 360 != 0 { turned += 90 }
+    if turned > 360 { return at + 1 }
+  }
+
+  parted
+}
+
+test "every skyline of up to five lines is accepted or blamed as someone who turns would find" {
+  choices = [0, 90, 180, 270, 360].flat_map(direction => [(direction, 10), (direction, 30)])
+  size = each(1..=5)
+
+  // Swapping the two heights changes nothing, so the first line always has the lower.
+  for code in 0..choices.size.pow(size) by 2 {
+    lines = List.filled_by(size, at => choices[code / choices.size.pow(at) % choices.size])
+    file = lines.map(((direction, height)) => "skyline {direction} {height}\n").join("")
+
+    // A good skyline leaves only the missing lines to complain of.
+    _ = parse(file) catch Mistake(e) {
+      expect (file, e.line) == (file, line_at_fault(lines))
+      continue
+    }
+
+    panic("it has no location")
+  }
+}
+
 type Quarter = Int where 0 <= it <= 4
 type Quarters = List<Quarter> where it.size <= 8
 
