@@ -18,6 +18,7 @@
 11. A followed satellite keeps every rule that a hand-written one does, however strong its drag.
 12. A damaged or unsuitable set is pointed out, and never used.
 13. The list has every visible second of its nights, and no others.
+14. A skyline with three or more directions, listed counterclockwise, never has a wall read backward.
 
 ## Other rules
 - Skyline heights are angles, in degrees above the horizon.
@@ -49,7 +50,8 @@
 - UTC suits any yard under its other names too, such as Etc/UTC. A zone that only agrees with it, such as GMT, is checked like any other.
 - The yard is at sea level. With no skyline lines, its horizon is open.
 - A direction can have two heights, and a third is a mistake. 0 and 360 are one direction, and if both are given, 360 is the wall's west side.
-- Skyline lines can come in any order. But a wall is a mistake if another skyline line is between its two, or if the whole list runs counterclockwise.
+- Two equal heights in one direction aren't a wall. A list may end in the direction that it began, and a step between 0 and 360 is no turn.
+- If a skyline goes past a full turn and parts a wall's two lines as well, the line that's named is the one that goes past the turn.
 - A skyline name is free text. But it can't start with a number, or have a direction followed by one, since that looks like a second corner.
 - A letter of any script continues a name's first run of letters, so "mélèze" doesn't start with the unit m.
 - An orbit's altitude has to be from 100 to 1,500,000 km.

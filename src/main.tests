@@ -339,7 +339,7 @@ test "a skyline with walls is refused at the first line that takes it past a ful
   (file, line) =
     each((reversed + "\nskyline 180 7", 11), (reversed, 11), (backyard_file + "skyline 180 7", 31))
   expect refusal(file)
-    == "passes: line {line}: this takes the skyline past a full turn, so list it clockwise, once around, with a wall's two lines together"
+    == "passes: line {line}: this line goes past a full turn, so list the skyline clockwise, once around, with a wall's two lines together"
 }
 
 test "a clockwise skyline may gain a corner in its place, or start anywhere" {

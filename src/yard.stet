@@ -121,10 +121,15 @@ pub fn parse(text: Str, sets: Catalog = Catalog([])) -> Yard {
     corner_lines.grow_to(draft.corners.size, index + 1)
   }
 
-  if skyline.find_unclear_wall(draft.corners) is some(at) {
+  if skyline.find_disorder(draft.corners) is some(disorder) {
+    (at, problem) = match disorder {
+      :past_full_turn(at) => (at, "this line goes past a full turn")
+      :parted_wall(at) => (at, "the wall at {draft.corners[at].azimuth} could face either way")
+    }
+
     fail Mistake {
       line: corner_lines[at],
-      message: "the wall at {draft.corners[at].azimuth} could face either way, so list the skyline clockwise, with a wall's two lines together",
+      message: "{problem}, so list the skyline clockwise, once around, with a wall's two lines together",
     }
   }
 

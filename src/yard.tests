@@ -155,17 +155,23 @@ test "a name is refused exactly if its first run of letters is a unit, however t
 
 // Each of these is a garage from south to west, whose walls would be built back to front.
 test "a wall is refused if the order of the lines doesn't say which side is which" {
-  (corners, line, direction) = each(
-    ("W 5,W 30,S 30,S 5,N 5", 5, 270),  // Counterclockwise.
-    ("S 30,W 30,W 5,N 5,S 5", 8, 180),  // Clockwise, from the top of one wall around to its foot.
+  (corners, problem) = each(
+    // Counterclockwise.
+    ("W 5,W 30,S 30,S 5,N 5", "8: this line goes past a full turn"),
+    // Clockwise, from the top of one wall around to its foot.
+    ("S 30,W 30,W 5,N 5,S 5", "8: the wall at 180 could face either way"),
   )
   lines = corners.split(',').map(corner => "\nskyline {corner}")
-  expect complaint(place + station + lines.join(""))
-    .starts_with("{line}: the wall at {direction} could face either way")
+  expect complaint(place + station + lines.join("")).starts_with(problem)
 }
 
-test "whole things may be listed in any order, and 360 ends a list that 0 begins" {
-  corners = each("S 5,S 30,W 30,W 5,E 5,E 20,SE 20,SE 5,N 9", "0 30,E 30,E 5,W 5,360 5")
+test "whole things can't be listed in any order, if they have walls" {
+  lines = "S 5,S 30,W 30,W 5,E 5,E 20,SE 20,SE 5,N 9".split(',').map(corner => "\nskyline {corner}")
+  expect complaint(place + station + lines.join("")).starts_with("12: this line goes past a full")
+}
+
+test "360 ends a list that 0 begins, and their wall or a lone house needs no other order" {
+  corners = each("0 30,E 30,E 5,W 5,360 5", "W 9,0 30,S 5,E 9,360 5", "200 0,200 60,160 60,160 0")
   lines = corners.split(',').map(corner => "\nskyline {corner}")
   expect complaint(place + station + lines.join("")) == "accepted"
 }
