@@ -358,3 +358,19 @@ test "a skyline with no wall may come in any order" {
   expect one_night(with_lines(7, 25, shuffled.join("\n")))
     == one_night(with_lines(7, 25, lines.join("\n")))
 }
+
+test "a corner, a satellite or any other figure is refused in a skyline's name" {
+  (first, last, text) = each(
+    (20, 21, "skyline 232 24 262° 35° garage"),
+    (20, 21, "skyline 232 24 garage W 35, ridge"),
+    (25, 28, "skyline 320 28 house{backyard_file.lines()[27]}"),
+    (18, 18, "skyline 152 7 oak 2"),
+  )
+  expect refusal(with_lines(first, last, text))
+    == "passes: line {first}: a skyline's name can't have a digit in it, but a note can go after #"
+}
+
+test "a note or a satellite's name may have digits" {
+  file = with_lines(18, 18, "skyline 152 7 oak # 2, 8 ft").replace("ISS", "NOAA 19")
+  expect one_night(file) == usual_night.replace("ISS", "NOAA 19")
+}
