@@ -109,6 +109,22 @@ test "a second corner on a line isn't taken for a name" {
   expect complaint("{place}{station}\nskyline N 5 {each("oak 2", "E wing")}") == "accepted"
 }
 
+test "whatever runs on from a skyline line is refused, and never lost" (name: Text, glue: Text) {
+  figure = each(0..10)
+  next = each(
+    "skyline W {figure}",
+    "W {figure}, ridge",
+    "{figure}° {figure}°",
+    "dark {figure}",
+    "satellite B catalog={figure}",
+    station.replace("Space", "Other"),
+  )
+
+  // After either of these, it would be a line or a note of its own.
+  line = "skyline S 8 {name}{glue}{next}".replace("\n", "\r").replace("#", "")
+  expect complaint("{place}{station}\n{line}").starts_with("4: ")
+}
+
 test "a height in meters or feet isn't taken for degrees" {
   unit = each("m", "M", "meters", "metres", "ft", "ft.", "feet", "Feet,", "yards", "yard", "foot")
   expect complaint("skyline S 8 {unit}{each("", " garage")}")
