@@ -19,6 +19,7 @@
 12. A damaged or unsuitable set is pointed out, and never used.
 13. The list has every visible second of its nights, and no others.
 14. A skyline with three or more directions, listed counterclockwise, never has a wall read backward.
+15. A skyline that's accepted has lost no corner or satellite into a name.
 
 ## Other rules
 - Skyline heights are angles, in degrees above the horizon.
@@ -52,8 +53,7 @@
 - A direction can have two heights, and a third is a mistake. 0 and 360 are one direction, and if both are given, 360 is the wall's west side.
 - Two equal heights in one direction aren't a wall. A list may end in the direction that it began, and a step between 0 and 360 is no turn.
 - If a skyline goes past a full turn and parts a wall's two lines as well, the line that's named is the one that goes past the turn.
-- A skyline name is free text. But it can't start with a number, or have a direction followed by one, since that looks like a second corner.
-- A letter of any script continues a name's first run of letters, so "mélèze" doesn't start with the unit m.
+- A letter of any script continues a skyline name's first run of letters, so "mélèze" doesn't start with the unit m.
 - An orbit's altitude has to be from 100 to 1,500,000 km.
 - A followed satellite's radius is the one at which n × (1 + ¾ J2 (R/a)² (3 cos² i − 1)) is its set's mean motion, and stays fixed. Its phase is the argument of perigee plus the mean anomaly, and is ahead by D × d² turns at d days from the epoch, before or after.
 - A catalog number's letter can be in either case. It isn't turned into digits, so A0001 isn't 100001.

@@ -56,6 +56,7 @@ A mistake in the file stops the program, which names the line and exits with 1. 
 | **The zone has to suit the location.** When the first night starts, its clocks can't be more than four hours from the yard's mean solar time, leaving out whole days. West longitudes are negative. `zone UTC` suits any yard, and any zone suits a yard at 80° or more, north or south | A longitude with the wrong sign near Greenwich or the date line, or a latitude with the wrong sign |
 | **A height is in degrees.** A skyline name's first run of letters, in any case, can't be a unit: mm, cm, m, in, ft, yd or yds, or millimeter, centimeter, meter, inch, foot or yard, singular or plural, in American or British spelling. So write "hill foot" for "foot of the hill" | A unit that isn't listed, or a length with no unit |
 | **A skyline with a wall is listed clockwise, once around,** starting anywhere, with each wall's two lines together. The first line that takes it past a full turn is named. One with no wall, or only one that's written as 0 and 360, may come in any order, and 360 is then the wall's west side | A lone house that's listed counterclockwise. With just two directions, a skyline is taken as clockwise, so the house is read as the only gap in the sky |
+| **A skyline's name has no digit from 0 to 9,** so it can't swallow a corner or a satellite. A note can go after `#`, and a satellite's name may have digits | A line that runs on from a note, which is taken for part of the note |
 
 The zones' rules are those of the build. If your country changes its clocks' rules, the times will be off, with no warning, until you build again with a Stet that has the new ones.
 
@@ -126,7 +127,7 @@ The proofs don't rule out a crash: indexes and overflow are checked as the progr
 | Where a zoom is centered | 500 selections in five yards, against a look at each second |
 | The arc's picture | The path of 100 passes against each second, each column of 200 skylines, and the labels by examples |
 | The colors | Nothing on either screen has the color of its background, on terminals with 16, 256 and all colors |
-| Reading the file | Examples, the ends of each range, generated lines, each unit in drawn cases and punctuation, skylines written in different orders, and every skyline of up to five lines in four directions and two heights |
+| Reading the file | Examples, the ends of each range, generated lines, each unit in drawn cases and punctuation, lines that run on from a skyline's name, skylines written in different orders, and every skyline of up to five lines in four directions and two heights |
 | Whether the zone suits the location | The ends of the limit, and 300 drawn places, zones and dates against what the clocks show at solar noon |
 | Reading a download, and the orbit that a set gives | Known passes to the second, the ends of each range, every wrong digit, a letter in each column, a cut at each byte of a set, and the altitude against its formula |
 | The warning and `~` on the screen | Examples, each height up to 24 rows at four widths, screens against those of a hand-written twin, and each date's `~` against stepping through its passes with each filter |

@@ -197,14 +197,16 @@ fn read_corner(words: [Str]) -> Corner {
     fail expected("a height in degrees above the horizon, not {height} {unit}")
   }
 
-  if hides_corner(words[2..]) {
-    fail expected("one direction and one height on each skyline line")
+  // Every corner and every satellite has a digit, so this keeps them from passing for a name.
+  label = words[2..].join(" ")
+  if label.bytes.any(u8.is_digit) {
+    fail BadLine { message: "a skyline's name can't have a digit in it, but a note can go after #" }
   }
 
   Corner {
     azimuth: compass.from_name(direction) else number(:direction, direction),
     height: number(:height, height),
-    label: words[2..].join(" "),
+    label,
   }
 }
 
@@ -219,20 +221,6 @@ fn find_unit(name: [Str]) -> Str? {
   }
 
   none
-}
-
-// A name that starts with a number, or has a direction and then a number, is more likely to be a
-// second corner.
-fn hides_corner(name: [Str]) -> Bool {
-  for at, word in name {
-    if word.to_float() is not none and (at == 0 or is_direction(name[at - 1])) { return true }
-  }
-
-  false
-}
-
-fn is_direction(word: Str) -> Bool {
-  compass.from_name(word) is not none or word.to_float() is not none
 }
 
 fn Draft.read_satellite(edit self, words: [Str], sets: Catalog) -> Satellite {

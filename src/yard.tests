@@ -6,6 +6,8 @@ const place = "location 40 -105.5\nzone America/Denver\n"
 const station =
   "satellite Space Station phase=4 altitude=420 inclination=51.6 node=-3 epoch=2027-01-01T00:00:00Z"
 
+const no_digits = "a skyline's name can't have a digit in it, but a note can go after #"
+
 fn complaint(text: Str) -> Text {
   _ = yard_of(text) catch Mistake(e) { return "{e.line else 0}: {e.message}" }
   "accepted"
@@ -43,8 +45,7 @@ test "a mistake is reported with its line" {
   expect complaint("skyline up 5") == "1: direction must be from 0 to 360, not up"
   expect complaint("skyline N 95") == "1: height must be from 0 to 90, not 95"
   expect complaint("skyline N") == "1: expected skyline DIRECTION HEIGHT"
-  expect complaint("skyline 0 5 90 20")
-    == "1: expected one direction and one height on each skyline line"
+  expect complaint("skyline 0 5 90 20") == "1: {no_digits}"
   expect complaint("tree N 5") == "1: expected location, zone, dark, skyline or satellite, not tree"
 }
 
@@ -104,9 +105,11 @@ test "a third height in one direction is refused, however the direction is writt
 }
 
 test "a second corner on a line isn't taken for a name" {
-  expect complaint("skyline N 5 {each("20", "E 20", "house 90 20", "house skyline e 20 oak")}")
-    == "1: expected one direction and one height on each skyline line"
-  expect complaint("{place}{station}\nskyline N 5 {each("oak 2", "E wing")}") == "accepted"
+  expect complaint(
+    "skyline N 5 {each("20", "E 20", "house 90 20", "house skyline e 20 oak", "oak 2")}"
+  ) == "1: {no_digits}"
+  expect complaint("{place}{station}\nskyline N 5 {each("oak # 2", "oak ²", "E wing")}")
+    == "accepted"
 }
 
 test "whatever runs on from a skyline line is refused, and never lost" (name: Text, glue: Text) {
