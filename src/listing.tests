@@ -166,3 +166,30 @@ test "a part that's visible across noon is cut there, and the tie follows the ya
     "  Mon 12:00:00–Mon 14:30:52  S   89° to SW   0°  High",
   ]
 }
+
+test "a part that lasts from noon to noon names both weekdays, and the pass's other parts don't" {
+  file = """
+    location 78.2 15.6
+    zone Arctic/Longyearbyen
+    satellite Geo altitude=35786 inclination=0 node=0 phase=115 epoch=2027-01-01T00:00:00Z
+    """
+  expect list_of(file, "2027-01-28", 3).join("\n") == """
+    Night of Thu 28 Jan
+      Thu 11:57:36–Fri 11:57:36  S    3° to S    3°  Geo
+    Night of Fri 29 Jan
+      11:57:36–11:34:21  S    3° to S    3°  Geo
+    Night of Sat 30 Jan
+      12:49:06–11:08:36  S    3° to S    3°  Geo
+    """
+}
+
+test "a part from noon to noon names its zones too, if the clocks change" {
+  file = """
+    location -89 0
+    zone Antarctica/McMurdo
+    dark 0
+    satellite Far altitude=1000000 inclination=90 node=100 phase=260 epoch=2027-04-01T00:00:00Z
+    """
+  expect list_of(file, "2027-04-04", 1)
+    == ["Night of Sun  4 Apr", "  Sun 01:00:00 NZDT–Mon 00:00:00 NZST  WSW 87° to SE  89°  Far"]
+}
