@@ -115,6 +115,11 @@ fn pass_parts(forecast: Month, night: Night, index: Size) -> List<Part> {
 // Each of a rough pass's lines has the warning, since any of them may be read alone.
 fn describe(span: Span, pass: Arc, home: Yard) -> Text {
   claim result.starts_with("{pass.time(home, span.start)}–{pass.time(home, span.end)}  ")
+  claim if span.size() == clock.day {
+    result.starts_with(home.format("%a ", span.start))
+      and result.contains("–{home.format("%a ", span.end)}")
+  }
+
   claim result.ends_with(summary.warning(pass) else printf.replace_control_chars(pass.name))
 
   times = "{pass.time(home, span.start)}–{pass.time(home, span.end)}"
