@@ -1,8 +1,7 @@
 # Notes
 
 ## Open questions
-- **Should the list warn of a rough pass, and name days and zones?** The ticket's line has none of those, but rules 8 and 10 need them. So a rough pass's lines end with the warning, and times are written as on the arc. The alternative is bare lines, which would loosen both rules.
-- **Should the list cut a part that's visible across noon, as in a polar winter?** It does, by rule 13, so a line there can begin or end at the yard's solar noon, when nothing appears or fades. The alternative is to give the whole part under both nights, with seconds that aren't theirs.
+None.
 
 ## Rules that must always hold
 1. A satellite is called visible exactly when it's sunlit, above my skyline and in a dark enough sky.
@@ -64,6 +63,6 @@
 - A rough pass's warning gives the whole days, rounded down, at its farthest second. The second at which it sets isn't one of its own.
 - A yard that follows a satellite keeps a column for `~`, and a line for the warning and for what `~` means, whether or not they're showing. On the arc, the warning shares the separator's row.
 - In the list, a pass that's up in two nights gives each just its own parts. One that's visible across the noon between them is cut there, and counts as appearing at that noon in the second.
-- The list takes a pass's weekdays, zones and warning from its arc, even if the part that calls for them isn't listed. The warning follows the name, on each of the pass's lines.
+- The list takes a pass's weekdays, zones and warning from its arc, even if the part that calls for them isn't listed. A part from noon to noon names its weekdays regardless. The warning follows the name, on each of the pass's lines.
 - A control character in a satellite's name is listed as �, so that it can't reach a printer.
 - A mistake in the yard's file or a download exits with 1, and one on the command line with 2. The yard's file is named if there's a download too, or if the line has `catalog`.

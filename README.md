@@ -35,7 +35,7 @@ Many satellites take some seconds to work out. A line counts them meanwhile, and
 
 Each line is a visible part of a pass: when the satellite appears and fades, and where it is at those times. The lines are in the order that the parts appear, and on a tie, in that of your yard's file. A night with none says `Nothing visible`.
 
-As on the arc, times that could be misread name their day or zone, and a rough pass's lines end with its warning. A night runs from noon to noon by the Sun, so in a polar winter, a part that's visible across noon is cut there. The whole month is searched whatever N is, so many satellites take as long as they do for the screen.
+As on the arc, times that could be misread name their day or zone, and a rough pass's lines end with its warning. A night runs from noon to noon by the Sun, so in a polar winter, a part that's visible across noon is cut there. One that lasts from noon to noon names both weekdays, as in `Thu 11:57:36–Fri 11:57:36`. The whole month is searched whatever N is, so many satellites take as long as they do for the screen.
 
 ## Your yard
 
@@ -104,7 +104,7 @@ A night runs from noon to noon by the Sun, and its *hours* from sunset to sunris
 - **Zooming** keeps the selected pass and its times, and no zoom, scroll or filter changes any pass. If the selected pass can be seen in its night's hours, some of that is in view at any zoom.‡ That the view is centered on the longest visible part is only tested.
 - **A row's mark.** Adding a row's amount to the ruler gives that row's time of day at every second, and a row with no mark needs nothing added. A row gets `*` only if no one amount would do. Looking up the zone's offsets, and matching each mark to its row and the hours in view, are only tested.
 - **Rough passes.** A followed satellite's pass gets the warning exactly if any of it is more than 7 days from the epoch, and the warning's count of days is right. A hand-written orbit never gets it. A night counts as rough exactly if the filters let one of its rough passes through.
-- **The list.** The parts found for a night have every visible second of its hours.†‡ They have no second that isn't visible, or isn't that night's. They're in the order that they appear, and on a tie, in that of your satellites. That each is whole, and is printed once under the right night with its own times, places, name and warning, is only tested.
+- **The list.** The parts found for a night have every visible second of its hours.†‡ They have no second that isn't visible, or isn't that night's. They're in the order that they appear, and on a tie, in that of your satellites. The line for one that lasts from noon to noon names both weekdays. That each is whole, and is printed once under the right night with its own times, places, name and warning, is only tested.
 - **Element sets.** A set is used only if its two lines have 69 columns, right checksums and the same catalog number. The chosen set has the latest epoch of those found for its number, and its eccentricity, drag figure and altitude are within the limits. The check of its date allows exactly 30 days either way. Finding every set, reporting a damaged one, refusing a tie, accepting a good one and checking the date at the start are only tested.
 
 † To save time, the search leaps ahead while a satellite is below the horizon. That it never leaps past a rise is only tested.

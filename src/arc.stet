@@ -125,7 +125,15 @@ pub spec fn Arc.shows(self, flyover: Flyover, home: Yard, night: Night) -> Bool 
 
 // A time with no day would be taken for one of the night that's selected.
 pub fn Arc.time(self, home: Yard, second: Int) -> Text {
-  time = home.format(if @leaves_night { "%a %H:%M:%S" } else { "%H:%M:%S" }, second)
+  if @leaves_night { @time_with_day(home, second) } else { @time_of_day(home, second) }
+}
+
+pub fn Arc.time_with_day(self, home: Yard, second: Int) -> Text {
+  home.format("%a ", second) + @time_of_day(home, second)
+}
+
+fn Arc.time_of_day(self, home: Yard, second: Int) -> Text {
+  time = home.format("%H:%M:%S", second)
   match @zone_label {
     :nothing => time
     :name => time + home.format(" %Z", second)

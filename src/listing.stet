@@ -114,7 +114,14 @@ fn pass_parts(forecast: Month, night: Night, index: Size) -> List<Part> {
 
 // Each of a rough pass's lines has the warning, since any of them may be read alone.
 fn describe(span: Span, pass: Arc, home: Yard) -> Text {
-  claim result.starts_with("{pass.time(home, span.start)}–{pass.time(home, span.end)}  ")
+  claim if span.size() != clock.day {
+    result.starts_with("{pass.time(home, span.start)}–{pass.time(home, span.end)}  ")
+  } else {
+    result.starts_with(
+      "{pass.time_with_day(home, span.start)}–{pass.time_with_day(home, span.end)}  "
+    )
+  }
+
   claim if span.size() == clock.day {
     result.starts_with(home.format("%a ", span.start))
       and result.contains("–{home.format("%a ", span.end)}")
@@ -122,7 +129,13 @@ fn describe(span: Span, pass: Arc, home: Yard) -> Text {
 
   claim result.ends_with(summary.warning(pass) else printf.replace_control_chars(pass.name))
 
-  times = "{pass.time(home, span.start)}–{pass.time(home, span.end)}"
+  // Without its weekdays, a part from noon to noon would read as no time at all.
+  times = if span.size() == clock.day {
+    "{pass.time_with_day(home, span.start)}–{pass.time_with_day(home, span.end)}"
+  } else {
+    "{pass.time(home, span.start)}–{pass.time(home, span.end)}"
+  }
+
   places = "{summary.place(pass, span.start)} to {summary.place(pass, span.end)}"
   warning = if summary.warning(pass) is some(text) { "  {text}" } else { "" }
   "{times}  {places}  {printf.replace_control_chars(pass.name)}{warning}"
