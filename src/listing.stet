@@ -116,10 +116,6 @@ fn pass_parts(forecast: Month, night: Night, index: Size) -> List<Part> {
 fn describe(span: Span, pass: Arc, home: Yard) -> Text {
   claim if span.size() != clock.day {
     result.starts_with("{pass.time(home, span.start)}–{pass.time(home, span.end)}  ")
-  } else {
-    result.starts_with(
-      "{pass.time_with_day(home, span.start)}–{pass.time_with_day(home, span.end)}  "
-    )
   }
 
   claim if span.size() == clock.day {
