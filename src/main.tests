@@ -374,3 +374,30 @@ test "a note or a satellite's name may have digits" {
   file = with_lines(18, 18, "skyline 152 7 oak # 2, 8 ft").replace("ISS", "NOAA 19")
   expect one_night(file) == usual_night.replace("ISS", "NOAA 19")
 }
+
+test "a bad line is reported first, then the skyline's order, a missing line, and the clocks" {
+  (zone_line, added, message) = each(
+    ("#", "skyline 180 7\ndark 6", "line 32: dark is given twice"),
+    ("#", "skyline 180 7", "line 31: this line goes past a full turn,"),
+    ("#", "", "there's no zone line"),
+    ("zone America/Denver", "", "line 2: the clocks in America/Denver are more than 4 hours"),
+  )
+  file = with_lines(2, 3, "location 40.015 105.270\n{zone_line}")
+  expect refusal("{file}\n{added}").starts_with("passes: {message}")
+}
+
+test "the clocks are checked before a set's date" {
+  file = followed_file.replace("-105.270", "105.270")
+  expect follow(file, sets_file, "--elements sets.txt --from 2027-02-01") == 1
+  expect Log.lines.size == 1
+    and Log.lines[0].starts_with("passes: yard.txt: line 2: the clocks in America/Denver are more")
+}
+
+test "with no download, the yard's file is named just if the bad line asks for one" {
+  (line, message) = each(
+    ("satellite Hubble catalog=HST", "yard.txt: line 31: expected a catalog number"),
+    ("satelite Hubble catalog=20580", "yard.txt: line 31: expected location, zone,"),
+    ("satellite Hubble # catalog=20580", "line 31: the satellite has no altitude"),
+  )
+  expect refusal(backyard_file + line).starts_with("passes: {message}")
+}

@@ -609,3 +609,51 @@ test "a row can have both ~ and a clock mark, and the screen still has room for 
   expect text.contains("~: night with a rough pass") and warned_days(text) == 14
   expect text.contains("\n{summary.overview(pass, home)}\n{summary.visibility(pass, home)}\n")
 }
+
+test "= zooms in as + does" {
+  (state, count) = (App(month_of(backyard_file, "2027-01-15")), each(1..=4))
+  expect screen(state, "=".repeat(count)) == screen(state, "+".repeat(count))
+}
+
+test "the strip's keys do nothing on an arc" {
+  state = App(month_of(backyard_file, "2027-01-15"))
+  keys = "\r" + each("v", "s", "+", "=", "vs+=")
+  expect screen(state, keys) == screen(state, "\r")
+  expect screen(state, keys + "-") == screen(state, "")
+}
+
+test "a night with no visible pass says so, and has no arc to open" {
+  state = App(month_of(backyard_file, "2027-01-12"))
+  expect screen(state, "sssv").contains("\nNo pass is visible this night\n")
+  expect screen(state, "sssv\r") == screen(state, "sssv")
+}
+
+test "a yard that no satellite crosses has no pass to step to or to open" {
+  file = """
+    location 60 10
+    zone Europe/Oslo
+    satellite Low altitude=500 inclination=0 node=0 phase=0 epoch=2027-01-01T00:00:00Z
+    """
+  state = App(month_of(file, "2027-01-15"))
+  expect screen(state, each("", right, right + "\r")).contains("\nNo pass this night\n")
+}
+
+test "a rise names its zone too if the zone is renamed during the pass" {
+  file = """
+    location 60.7 -135
+    zone America/Whitehorse
+    satellite Polar altitude=3000 inclination=90 node=10 phase=60 epoch=2020-11-01T07:00:00Z
+    """
+  text = screen(App(month_of(file, "2020-10-31")), right + right)
+  expect text.contains("\nPolar is up 23:40:32 PDT–00:20:08 MST, and reaches 88° in the W\n")
+  expect text.contains("\nVisible for 23m 38s: 23:56:30–00:20:08\n")
+}
+
+test "a short screen keeps the summary, and says what ~ means once a date with it fits" {
+  (rows, dates) = each((8, ""), (9, "Wed  6 Jan "), (10, "Wed  6 Jan Thu  7 Jan~"))
+  text = screen(App(month_of(followed_file, "2027-01-06")), "", (80, rows))
+  drawn = text.lines().filter(line => line.contains(" Jan"))
+  expect drawn.map(line => line.trim_prefix("▸").trim_start()[..11]).join("") == dates
+  expect text.contains("~: night with a rough pass") == (rows == 10)
+  expect text.contains("\nVisible for 1m 15s: 17:39:21–17:40:36\n")
+}
