@@ -2,7 +2,8 @@
 // again with no vectors, by the spherical formulas in Meeus's Astronomical Algorithms, and compares
 // the two from the yard's file onward. It shares no code with the program. Angles are in degrees.
 import random
-import ./helpers { AnyTrack, at }
+import ./helpers/generators { AnyTrack }
+import ./helpers/values { at }
 import ./sky { Sight }
 import ./yard
 

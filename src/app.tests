@@ -1,5 +1,5 @@
 import random
-import ./helpers { backyard_file, high_file, month_of, moved, parked_file }
+import ./helpers/samples { backyard_file, high_file, month_of, moved, parked_file }
 
 fn backyard() -> App { App(month_of(backyard_file, "2027-01-06")) }
 

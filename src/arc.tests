@@ -1,4 +1,5 @@
-import ./helpers { at, midnight_file, month_of, parked_file }
+import ./helpers/samples { midnight_file, month_of, parked_file }
+import ./helpers/values { at }
 
 test "an arc across midnight is whole, and peaks overhead" {
   march = month_of(midnight_file, "2027-03-20")

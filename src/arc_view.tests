@@ -1,6 +1,6 @@
 import extra/tui { Color }
 import ./app { App }
-import ./helpers { backyard_file, month_of }
+import ./helpers/samples { backyard_file, month_of }
 
 // Returns the color of each cell of the picture that has a part of the path.
 fn drawn_path(frame: Frame) -> Map<Cell, Color> {

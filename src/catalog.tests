@@ -1,4 +1,4 @@
-import ./helpers { edited_set }
+import ./helpers/samples { edited_set }
 
 // Each set is a download of its own, named by its position.
 fn catalog_of(files: [Text]) -> Catalog {

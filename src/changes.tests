@@ -1,5 +1,6 @@
 import ./clock { Span, hour }
-import ./helpers { at, overhead_at }
+import ./helpers/samples { overhead_at }
+import ./helpers/values { at }
 
 fn story(when: Str, fence: F64) -> List<Text> {
   window = Span { start: at(when) - hour, end: at(when) + hour }

@@ -1,4 +1,4 @@
-import ./helpers { sets_file, with_checksum }
+import ./helpers/samples { sets_file, with_checksum, with_lines }
 
 // Returns each set's first line and its catalog number, or else the mistake.
 fn outcome(contents: [u8]) -> Text {
@@ -7,12 +7,6 @@ fn outcome(contents: [u8]) -> Text {
 }
 
 const all_sets = "2=25544 4=25544 7=27386 10=40296"
-
-// Returns the example with the line that has this number replaced by `lines`.
-fn with_lines(number: Int, lines: [Str]) -> Text {
-  all = sets_file.lines()
-  (all[..number - 1] + lines + all[number..]).join("\n")
-}
 
 fn line(number: Int) -> Str { sets_file.lines()[number - 1] }
 
@@ -25,7 +19,7 @@ test "sets are found with or without titles, whatever ends their lines" {
 
 test "a title may start with a digit, and needn't be UTF-8" {
   title = each("1KUNS-PF", "2021-050D", "1 HOPE SAT", "2 B", "0 1998-067XY", "x".repeat(69))
-  expect outcome(with_lines(6, [title])) == all_sets
+  expect outcome(with_lines(sets_file, 6, 6, [title])) == all_sets
   expect outcome(sets_file.bytes.replace("ENVISAT", [0xd8, 'R'])) == all_sets
 }
 
@@ -39,17 +33,20 @@ test "a catalog number has one spelling" {
 test "damage is reported with its line" {
   expect outcome(sets_file.replace("62.8000", "62.9000"))
     == "sets.txt 11: the checksum is 8, but should be 9"
-  expect outcome(with_lines(3, [line(3) + "0"])) == "sets.txt 3: the line's length is 70, not 69"
-  expect outcome(with_lines(3, [line(8)]))
+  expect outcome(with_lines(sets_file, 3, 3, [line(3) + "0"]))
+    == "sets.txt 3: the line's length is 70, not 69"
+  expect outcome(with_lines(sets_file, 3, 3, [line(8)]))
     == "sets.txt 3: the catalog number is 27386, but its partner's is 25544"
-  expect outcome(with_lines(4, [with_checksum("3" + line(4)[1..])]))
+  expect outcome(with_lines(sets_file, 4, 4, [with_checksum("3" + line(4)[1..])]))
     == "sets.txt 4: expected a set's line to start with 1 or 2"
 }
 
 test "a line without its partner is the one that's blamed" {
   (removed, blamed) = each((2, 2), (3, 2), (4, 4), (5, 4), (7, 7), (8, 7), (10, 10), (11, 10))
-  expect outcome(with_lines(removed, [])).starts_with("sets.txt {blamed}: the line has no partner")
-  expect outcome(with_lines(3, ["ISS", line(3)])).starts_with("sets.txt 2: the line has no partner")
+  expect outcome(with_lines(sets_file, removed, removed, []))
+    .starts_with("sets.txt {blamed}: the line has no partner")
+  expect outcome(with_lines(sets_file, 3, 3, ["ISS", line(3)]))
+    .starts_with("sets.txt 2: the line has no partner")
 }
 
 test "a download with no sets is refused" {
@@ -76,7 +73,8 @@ test "any one wrong digit is caught" {
     digit = byte.to_digit(10) else continue
     for step in 1..10 {
       wrong = "{line(number)[..at]}{(digit + step) % 10}{line(number)[at + 1..]}"
-      expect outcome(with_lines(number, [wrong])).starts_with("sets.txt {number}: the checksum")
+      expect outcome(with_lines(sets_file, number, number, [wrong]))
+        .starts_with("sets.txt {number}: the checksum")
     }
   }
 }

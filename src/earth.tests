@@ -1,4 +1,4 @@
-import ./helpers { at, is_near }
+import ./helpers/values { at, is_near }
 
 test "sidereal time matches example 12.b of Meeus's Astronomical Algorithms" {
   turns = sidereal_angle(at("1987-04-10T19:21:00Z")).to_degrees() / 360.0

@@ -1,19 +1,14 @@
-import ./helpers { backyard_file, crowded_yard, find_times, followed_file, midnight_file, month_of }
+import ./helpers/samples {
+  backyard_file, crowded_yard, followed_file, january_15, january_16, midnight_file, month_of,
+}
+import ./helpers/time_reader { find_times }
 
 fn list_of(file: Str, first: Str, count: NightCount) -> List<Text> {
   lines(month_of(file, first), count)
 }
 
 test "a pass that goes behind the house has two lines, and the morning belongs to its night" {
-  expect list_of(backyard_file, "2027-01-15", 2).join("\n") == """
-    Night of Fri 15 Jan
-      18:02:43–18:03:22  NW  10° to NW  15°  ISS
-      18:05:04–18:06:47  NNW 35° to ENE 39°  ISS
-      05:40:14–05:41:35  SSW 11° to S    7°  Tiangong
-    Night of Sat 16 Jan
-      18:54:38–18:56:38  WSW 30° to S   23°  ISS
-      20:22:24–20:23:10  NW  18° to NW  14°  Envisat
-    """
+  expect list_of(backyard_file, "2027-01-15", 2).join("\n") + "\n" == january_15 + january_16
 }
 
 test "the lines are in the order that the parts appear, though Envisat rises first" {

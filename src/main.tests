@@ -6,7 +6,10 @@ import time
 import tzdata
 import unix { FakeTerminal }
 import extra/tui
-import ./helpers { at, backyard_file, followed_file, midnight_file, moved, sets_file }
+import ./helpers/samples {
+  backyard_file, followed_file, january_15, january_16, midnight_file, moved, sets_file, with_lines,
+}
+import ./helpers/values { at }
 
 fn disk_with_yard() -> FakeDisk {
   var disk = FakeDisk.new()
@@ -183,16 +186,7 @@ fn run_in_pipe(yard_text: Str, options: Str) -> u8 {
 
 test "--list needs no terminal, and prints nothing but the list" {
   expect run_in_pipe(backyard_file, "--from 2027-01-15 --list 2") == 0 and Log.lines.is_empty()
-  expect Stdout.out.utf8() == """
-    Night of Fri 15 Jan
-      18:02:43–18:03:22  NW  10° to NW  15°  ISS
-      18:05:04–18:06:47  NNW 35° to ENE 39°  ISS
-      05:40:14–05:41:35  SSW 11° to S    7°  Tiangong
-    Night of Sat 16 Jan
-      18:54:38–18:56:38  WSW 30° to S   23°  ISS
-      20:22:24–20:23:10  NW  18° to NW  14°  Envisat
-
-    """
+  expect Stdout.out.utf8() == january_15 + january_16
 }
 
 test "--list works with a download" {
@@ -299,20 +293,6 @@ test "a yard loads exactly if its clocks suit it, in any zone and on any date" {
   }
 }
 
-const usual_night = """
-  Night of Fri 15 Jan
-    18:02:43–18:03:22  NW  10° to NW  15°  ISS
-    18:05:04–18:06:47  NNW 35° to ENE 39°  ISS
-    05:40:14–05:41:35  SSW 11° to S    7°  Tiangong
-
-  """
-
-// Returns the example's file, with `text` in place of its lines from `first` to `last`.
-fn with_lines(first: Int, last: Int, text: Str) -> Text {
-  lines = backyard_file.lines()
-  (lines[..first - 1] + [text] + lines[last..]).join("\n")
-}
-
 test "a length is refused as a height" {
   rest = each(
     "90 cm wall",
@@ -325,17 +305,17 @@ test "a length is refused as a height" {
     "8 ft-high fence",
     "90 centimetres",
   )
-  expect refusal(with_lines(18, 18, "skyline 152 {rest}"))
+  expect refusal(with_lines(backyard_file, 18, 18, ["skyline 152 {rest}"]))
     .starts_with("passes: line 18: expected a height in degrees above the horizon, not ")
 }
 
 test "a name may start like a unit, or have one later on" {
   name = each("mast", "inn", "footpath", "hill foot")
-  expect one_night(with_lines(18, 18, "skyline 152 7 {name}")) == usual_night
+  expect one_night(with_lines(backyard_file, 18, 18, ["skyline 152 7 {name}"])) == january_15
 }
 
 test "a skyline with walls is refused at the first line that takes it past a full turn" {
-  reversed = with_lines(7, 25, backyard_file.lines()[6..25].reversed().join("\n"))
+  reversed = with_lines(backyard_file, 7, 25, backyard_file.lines()[6..25].reversed())
   (file, line) =
     each((reversed + "\nskyline 180 7", 11), (reversed, 11), (backyard_file + "skyline 180 7", 31))
   expect refusal(file)
@@ -345,18 +325,18 @@ test "a skyline with walls is refused at the first line that takes it past a ful
 test "a clockwise skyline may gain a corner in its place, or start anywhere" {
   lines = backyard_file.lines()
   file = each(
-    with_lines(18, 18, "skyline 152 7\nskyline 180 7"),
-    with_lines(7, 25, (lines[18..25] + lines[6..18]).join("\n")),
+    with_lines(backyard_file, 18, 18, ["skyline 152 7", "skyline 180 7"]),
+    with_lines(backyard_file, 7, 25, lines[18..25] + lines[6..18]),
   )
-  expect one_night(file) == usual_night
+  expect one_night(file) == january_15
 }
 
 test "a skyline with no wall may come in any order" {
   lines = ["skyline W 20", "skyline S 7", "skyline E 30", "skyline N 10"]
   var shuffled = copy lines
   for at in 1..4 { shuffled.swap(at, each(0..=at)) }
-  expect one_night(with_lines(7, 25, shuffled.join("\n")))
-    == one_night(with_lines(7, 25, lines.join("\n")))
+  expect one_night(with_lines(backyard_file, 7, 25, shuffled))
+    == one_night(with_lines(backyard_file, 7, 25, lines))
 }
 
 test "a corner, a satellite or any other figure is refused in a skyline's name" {
@@ -366,13 +346,14 @@ test "a corner, a satellite or any other figure is refused in a skyline's name" 
     (25, 28, "skyline 320 28 house{backyard_file.lines()[27]}"),
     (18, 18, "skyline 152 7 oak 2"),
   )
-  expect refusal(with_lines(first, last, text))
+  expect refusal(with_lines(backyard_file, first, last, [text]))
     == "passes: line {first}: a skyline's name can't have a digit in it, but a note can go after #"
 }
 
 test "a note or a satellite's name may have digits" {
-  file = with_lines(18, 18, "skyline 152 7 oak # 2, 8 ft").replace("ISS", "NOAA 19")
-  expect one_night(file) == usual_night.replace("ISS", "NOAA 19")
+  file =
+    with_lines(backyard_file, 18, 18, ["skyline 152 7 oak # 2, 8 ft"]).replace("ISS", "NOAA 19")
+  expect one_night(file) == january_15.replace("ISS", "NOAA 19")
 }
 
 test "a bad line is reported first, then the skyline's order, a missing line, and the clocks" {
@@ -382,7 +363,7 @@ test "a bad line is reported first, then the skyline's order, a missing line, an
     ("#", "", "there's no zone line"),
     ("zone America/Denver", "", "line 2: the clocks in America/Denver are more than 4 hours"),
   )
-  file = with_lines(2, 3, "location 40.015 105.270\n{zone_line}")
+  file = with_lines(backyard_file, 2, 3, ["location 40.015 105.270", zone_line])
   expect refusal("{file}\n{added}").starts_with("passes: {message}")
 }
 

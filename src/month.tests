@@ -1,4 +1,6 @@
-import ./helpers { at, backyard_file, edited_set, midnight_file, month_of, moved, watch }
+import ./helpers/samples { backyard_file, edited_set, midnight_file, month_of, moved }
+import ./helpers/values { at }
+import ./helpers/watcher { watch }
 
 // Returns the date of the night, for each listing of a pass that's up at `second`.
 fn Month.listings(self, second: Int) -> List<Text> {

@@ -1,5 +1,6 @@
 import ./clock
-import ./helpers { AnyTrack, Drag, Second, WithinReach, is_near }
+import ./helpers/generators { AnyTrack, Drag, Second, WithinReach }
+import ./helpers/values { at, is_near }
 
 fn circle(altitude: F64, inclination: F64) -> Orbit {
   Orbit(Elements { altitude, inclination, node: 0.0, phase: 0.0, epoch: 0.0 })
@@ -40,7 +41,7 @@ test "no satellite beats its speed limit" (given: AnyTrack, second: Second) {
 test "rounding doesn't beat the speed limit, thousands of years from the epoch" {
   (altitude, inclination) = each((111.0, 179.0), (100.0, 180.0), (1_500_000.0, 180.0))
   orbit = Orbit(Elements { altitude, inclination, node: 0.0, phase: 0.0, epoch: 96_905_189_653.0 })
-  start = each(0, helpers.at("0001-01-01T00:00:00Z"), helpers.at("9999-01-01T00:00:00Z"))
+  start = each(0, at("0001-01-01T00:00:00Z"), at("9999-01-01T00:00:00Z"))
   for second in start..start + 1000 {
     expect (orbit.position(second + 1) - orbit.position(second)).length()
       <= orbit.speed_limit(second)

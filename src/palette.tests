@@ -1,4 +1,5 @@
-import ./helpers { at, look_different, midnight_file }
+import ./helpers/samples { midnight_file }
+import ./helpers/values { at, look_different }
 import ./yard
 
 test "the skyline shows against the night sky on a terminal with 16 colors" {

@@ -1,4 +1,6 @@
-import ./helpers { AnyTrack, Second, at, overhead_at }
+import ./helpers/generators { AnyTrack, Second }
+import ./helpers/samples { overhead_at }
+import ./helpers/values { at }
 
 fn around(when: Str, reach: Int) -> Span { Span { start: at(when) - reach, end: at(when) + reach } }
 

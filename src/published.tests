@@ -1,4 +1,5 @@
-import ./helpers { at, edited_set, is_near }
+import ./helpers/samples { edited_set }
+import ./helpers/values { at, is_near }
 
 fn figures(edits: [(Int, Int, Str)]) -> Figures {
   Figures(download.parse("sets.txt", edited_set(edits))[0])

@@ -1,5 +1,6 @@
 import ./clock { day }
-import ./helpers { at, edited_set, midnight_file, yard_of }
+import ./helpers/samples { edited_set, midnight_file, yard_of }
+import ./helpers/values { at }
 
 // The span's ends are in seconds from noon on 6 January.
 fn days_for(epoch: Str, start: Int, end: Int) -> Int? {

@@ -1,6 +1,6 @@
 import tzdata
 import ./clock { hour }
-import ./helpers { at }
+import ./helpers/values { at }
 
 test "an amount is written in the units that it has" {
   expect [3600, -3600, 1800, -5400, 2670, 0].map(amount => RowMark.add(amount).label())

@@ -1,6 +1,8 @@
 import random
 import ./clock
-import ./helpers { AnyTrack, Drag, Second, WithinReach, at, overhead_at, random_second }
+import ./helpers/generators { AnyTrack, Drag, Second, WithinReach, random_second }
+import ./helpers/samples { overhead_at }
+import ./helpers/values { at }
 
 fn sight_overhead(when: Str, fence: F64 = 0.0) -> Sight? {
   overhead_at(when, fence).sight(at(when))

@@ -1,5 +1,7 @@
 import random
-import ./helpers { Watched, backyard_file, month_of, moved, read_amount, watch }
+import ./helpers/samples { backyard_file, month_of, moved }
+import ./helpers/time_reader { read_amount }
+import ./helpers/watcher { Watched, watch }
 import ./sky { Sight }
 
 // The spec's rule, asked of every second, with no search for passes and no list of them.

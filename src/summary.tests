@@ -1,6 +1,7 @@
 // Reads a pass's times back as someone with the yard's clocks would, around clock changes.
 import ./app { App }
-import ./helpers { Written, crowded_yard, find_times, month_of }
+import ./helpers/samples { crowded_yard, month_of }
+import ./helpers/time_reader { Written, find_times }
 
 // Returns whether the pass names its zones.
 fn check_times(pass: Arc, home: Yard, night: Span) -> Bool {

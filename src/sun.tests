@@ -1,5 +1,5 @@
 import ./earth { Site }
-import ./helpers { at, is_near }
+import ./helpers/values { at, is_near }
 
 fn elevation(site: Site, time: Str) -> F64 { site.look_along(direction(at(time))).elevation }
 

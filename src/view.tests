@@ -4,10 +4,12 @@ import random
 import time
 import ./clock { Span, day, hour }
 import ./compass
-import ./helpers {
-  at, backyard_file, edited_set, followed_file, high_file, look_different, midnight_file, month_of,
-  moved, parked_file, sets_file, watch,
+import ./helpers/samples {
+  backyard_file, edited_set, followed_file, high_file, midnight_file, month_of, moved, parked_file,
+  sets_file,
 }
+import ./helpers/values { at, look_different }
+import ./helpers/watcher { watch }
 
 const up = "\x1b[A"
 const down = "\x1b[B"

@@ -1,5 +1,6 @@
 import random
-import ./helpers { at, edited_set, is_near, yard_of }
+import ./helpers/samples { edited_set, yard_of }
+import ./helpers/values { at, is_near }
 
 const place = "location 40 -105.5\nzone America/Denver\n"
 

@@ -5,8 +5,8 @@ import ./driver { Driver }
 
 const satellite_count = 200
 
-// The last satellite and the level fence are those of `midnight_file` in src/helpers.tests, so its
-// times are known. One in fifty of the others is far out, and stays up for hours or days.
+// The last satellite and the level fence are those of `midnight_file` in src/helpers/samples.tests,
+// so its times are known. One in fifty of the others is far out, and stays up for hours or days.
 fn large_file() -> Text {
   var file = "location 0 0\nzone UTC\n"
   for tenths in 0..3600 { file.add("skyline {tenths / 10}.{tenths % 10} 20\n") }
