@@ -9,10 +9,11 @@ import system
 import terminal
 import extra/term_ui as ui
 import ./app { App }
+import ./calendar { FirstNight }
 import ./catalog { Catalog }
 import ./download { ElementSet }
 import ./listing { NightCount }
-import ./month { Canceled, FirstNight, Month }
+import ./month { Canceled, Month }
 import ./view
 import ./waiting
 import ./yard { Yard }
@@ -72,8 +73,8 @@ fn load(options: Options) -> (Yard, FirstNight) {
   }
 
   home = yard.parse(text, Catalog(sets))
-  first = options.from else month.tonight(home, Clock.now().seconds())
-  home.check_zone(month.solar_noon(home, first))
+  first = options.from else calendar.tonight(home, Clock.now().seconds())
+  home.check_zone(calendar.solar_noon(home, first))
   home.check_dates(first)
   (home, first)
 }

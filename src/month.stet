@@ -1,21 +1,15 @@
 // A month of nights, with the passes of each. It's worked out once, and then only read.
 import cores
 import tasks
-import time { Date, TimeOfDay }
-import zone { LocalTime }
+import time { Date }
+import ./calendar { FirstNight }
 import ./clock { Span }
 import ./passes { Pass }
 import ./progress { Progress }
-import ./sky { Sky, Track }
+import ./sky { Track }
 import ./yard { Yard }
 
 pub const night_count = 31
-
-// The Sun is looked at once a minute, in which it sinks by less than this many degrees.
-const sunset_margin = 0.3
-
-// The whole month has to fit in the calendar.
-pub type FirstNight = Date where 1 <= it.year <= 9998, "must be in the years 1 to 9998"
 
 pub data Night {
   date: Date,            // The date of its evening.
@@ -109,14 +103,14 @@ pub spec fn Night.lists_each_once(self, all: [Flyover]) -> Bool {
 pub fn Month.new(take home: Yard, first: FirstNight) -> Month {
   claim if succeeds { identical(result.yard, home) }
 
-  start = solar_noon(home, first)
+  start = calendar.solar_noon(home, first)
 
   // A day more at each end finds the rise and set of a pass that's under way there.
   window = Span { start: start - clock.day, end: start + (night_count + 1) * clock.day }
   flyovers = find_flyovers(home, window)
   nights = List.filled_by(night_count, index => {
-    span = day_from(start + index * clock.day)
-    sun_down = find_sun_down(home.sky, span)
+    span = calendar.day_from(start + index * clock.day)
+    sun_down = calendar.find_sun_down(home.sky, span)
     Night {
       date: home.date_at(span.start),
       span,
@@ -171,16 +165,6 @@ pub fn Month.night_hours(self) -> Span {
   Span {
     start: hours.map(span => span.start).min() else 0,
     end: hours.map(span => span.end).max() else clock.day,
-  }
-}
-
-// Returns the date of the night that's under way at `now`, or by day, of the one that's coming.
-pub fn tonight(home: Yard, now: Int) -> Date {
-  var date = days_after(home.date_at(now), -2)
-  loop {
-    span = day_from(solar_noon(home, date))
-    if now < (find_sun_down(home.sky, span) else span).end { return date }
-    date = days_after(date, 1)
   }
 }
 
@@ -264,40 +248,4 @@ fn up_during(flyovers: [Flyover], hours: Span) -> List<Size> {
   }
 
   found
-}
-
-// Returns the yard's mean solar noon that's nearest to noon on its clocks. Dividing nights there
-// keeps each one whole and 24 hours long, whatever the time zone does.
-pub fn solar_noon(home: Yard, date: Date) -> Int {
-  noon = LocalTime { date, time: TimeOfDay { hour: 12, minute: 0, second: 0, ms: 0 } }
-  by_clock = match home.zone.to_moment(noon) {
-    :unique(moment) | :ambiguous(moment, _) | :skipped(_, moment) => moment.seconds()
-  }
-
-  turned = (180.0 - home.location.longitude) / 360.0 * F64(clock.day)
-  in_utc_day = turned.round().to_int() else panic("a longitude is finite")
-
-  // Of two that are as near, the earlier is the one that's on this date.
-  in_utc_day + (by_clock - in_utc_day - clock.day / 2).ceil_div(clock.day) * clock.day
-}
-
-fn find_sun_down(overhead: Sky, span: Span) -> Span? {
-  claim if result is some(hours) and span.size() == clock.day {
-    span.start <= hours.start < hours.end <= span.end
-  }
-
-  var found: Span? = none
-  for second in span.start..span.end by clock.minute {
-    if overhead.sun_elevation(second) < sunset_margin {
-      found = Span { start: found?.start else second, end: second + clock.minute }
-    }
-  }
-
-  found
-}
-
-fn day_from(start: Int) -> Span { Span { start, end: start + clock.day } }
-
-fn days_after(date: Date, days: Int) -> Date {
-  date.plus_days(days) else panic("the date is far from the ends of the calendar")
 }
