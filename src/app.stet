@@ -1,9 +1,10 @@
 // What the user is looking at. This module knows nothing about the screen.
 import ./arc { Arc }
 import ./clock { Span }
-import ./month { Flyover, Month, Night }
+import ./month { Month, Night }
 import ./passes { Stretch }
 import ./rough
+import ./search { Flyover }
 import ./sky { Sight }
 import ./strip { Axis }
 

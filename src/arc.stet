@@ -2,9 +2,10 @@
 import zone { Zone }
 import ./changes { Change }
 import ./clock { Span }
-import ./month { Flyover, Month, Night }
+import ./month { Month, Night }
 import ./passes { Pass, Stretch }
 import ./rough
+import ./search { Flyover }
 import ./sky { Track }
 import ./yard { Yard }
 import ./zones
@@ -26,7 +27,7 @@ pub type Arc {
   pub readonly rough_days: Int?,  // How far it is from its orbit's epoch, if that makes it rough.
 }
   claim passes.are_exact(@stretches, @track, @span)
-  claim changes.misses_none(@changes, @track, @span.start, @span.end)
+  claim changes.misses_no_change(@changes, @track, @span.start, @span.end)
   claim changes.is_in_order(@changes)
   claim is_peak(@peak, @track, @span)
 
@@ -102,7 +103,12 @@ pub spec fn Arc.shows(self, flyover: Flyover, home: Yard, night: Night) -> Bool 
   } else {
     @span.start == max(whole.start, night.span.start)
       and @span.end == min(whole.end, night.span.end)
-      and changes.misses_none(@changes, @track, max(whole.start, night.span.start - 1), @span.end)
+      and changes.misses_no_change(
+        @changes,
+        @track,
+        max(whole.start, night.span.start - 1),
+        @span.end,
+      )
       and every change in @changes { night.span.has(change.second) }
   }
 

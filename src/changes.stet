@@ -6,7 +6,7 @@ import ./sky { Sight, Track }
 pub data Change { second: Int, before: Sight?, after: Sight? }
 
 // The list has each second from `start` up to `end` at which the satellite's look changes.
-pub spec fn misses_none(changes: [Change], track: Track, start: Int, end: Int) -> Bool {
+pub spec fn misses_no_change(changes: [Change], track: Track, start: Int, end: Int) -> Bool {
   every second in start + 1..end {
     if track.sight(second) != track.sight(second - 1) {
       any change in changes { change.second == second }
@@ -33,7 +33,7 @@ pub fn during(pass: Pass) -> List<Change> {
   claim result[0].second == pass.span.start and result[result.size - 1].second == pass.span.end
   claim every track: Track {
     if pass.is_true_to(track) {
-      misses_none(result, track, pass.span.start, pass.span.end)
+      misses_no_change(result, track, pass.span.start, pass.span.end)
         and every change in result { change.is_true_to(pass, track) }
     }
   }
@@ -55,7 +55,7 @@ pub fn during(pass: Pass) -> List<Change> {
 
     invariant every track: Track {
       if done > 0 and pass.is_true_to(track) {
-        misses_none(found, track, pass.span.start, pass.stretches[done - 1].span.end)
+        misses_no_change(found, track, pass.span.start, pass.stretches[done - 1].span.end)
       }
     }
 

@@ -2,8 +2,9 @@
 import printf
 import ./arc { Arc }
 import ./clock { Span }
-import ./month { Flyover, Month, Night }
+import ./month { Month, Night }
 import ./passes
+import ./search { Flyover }
 import ./strip_view
 import ./summary
 import ./yard { Yard }
@@ -38,7 +39,7 @@ fn night_parts(forecast: Month, night_index: Size) -> List<Part> {
   require night_index < forecast.nights.size
 
   claim every part in result { part.is_true_to(forecast.yard, forecast.nights[night_index]) }
-  claim misses_none(result, forecast, forecast.nights[night_index])
+  claim misses_no_visible_second(result, forecast, forecast.nights[night_index])
   claim every i in 1..result.size {
     (result[i - 1].span.start, result[i - 1].satellite)
       <= (result[i].span.start, result[i].satellite)
@@ -48,13 +49,16 @@ fn night_parts(forecast: Month, night_index: Size) -> List<Part> {
   var parts = List<Part>()
   for index in night.flyovers { parts.append(pass_parts(forecast, night, index)) }
 
-  prove misses_none(parts, forecast, night) by { passes_suffice(parts, forecast, night_index) }
+  prove misses_no_visible_second(parts, forecast, night) by {
+    passes_suffice(parts, forecast, night_index)
+  }
+
   parts.sort_by(part => (part.span.start, part.satellite))
   parts
 }
 
 // The parts have each second of the night's hours at which a satellite can be seen.
-spec fn misses_none(parts: [Part], forecast: Month, night: Night) -> Bool {
+spec fn misses_no_visible_second(parts: [Part], forecast: Month, night: Night) -> Bool {
   hours = night.sun_down else return true
   every satellite in 0..forecast.yard.satellites.size {
     every second in hours.start..hours.end {
@@ -87,7 +91,7 @@ proof fn passes_suffice(parts: [Part], forecast: Month, night_index: Size) {
     cover(parts, forecast.flyovers[index], forecast.yard, night)
   }
 
-  claim misses_none(parts, forecast, night)
+  claim misses_no_visible_second(parts, forecast, night)
 
   if night.sun_down is some(hours) {
     prove forecast.searched.start <= night.span.start <= hours.start

@@ -13,7 +13,8 @@ import ./calendar { FirstNight }
 import ./catalog { Catalog }
 import ./download { ElementSet }
 import ./listing { NightCount }
-import ./month { Canceled, Month }
+import ./month { Month }
+import ./search { Canceled }
 import ./view
 import ./waiting
 import ./yard { Yard }

@@ -2,8 +2,8 @@
 import tasks
 import extra/term_ui as ui
 import extra/tui { Event }
-import ./month { Canceled }
 import ./progress { Progress }
+import ./search { Canceled }
 
 const patience = 500ms
 const refresh_period = 100ms
