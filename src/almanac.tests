@@ -3,9 +3,9 @@
 // the two from the yard's file onward. It shares no code with the program. Angles are in degrees.
 import random
 import ./helpers/generators { AnyTrack }
+import ./helpers/samples { yard_of }
 import ./helpers/values { at }
 import ./sky { Sight }
-import ./yard
 
 const earth_radius = 6378.137
 const polar_ratio = 0.99664719
@@ -93,7 +93,7 @@ test "a satellite's place and its sight agree with the textbook's, anywhere and 
     epoch = at("1990-01-01T00:00:00Z") + rng.below(1_800_000_000)
     given = AnyTrack { ..AnyTrack.random(edit rng), epoch }
     dark = rng.below(19)
-    track = yard.parse(file_for(given, dark)).track(0)
+    track = yard_of(file_for(given, dark)).track(0)
     for _ in 0..400 {
       second = epoch + rng.below(20_000_000) - 10_000_000
       (satellite, sun) = (satellite_at(given, second), sun_at(second))

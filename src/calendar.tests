@@ -1,4 +1,4 @@
-import ./helpers/samples { backyard_file, midnight_file, month_of, moved }
+import ./helpers/samples { backyard_file, midnight_file, month_of, moved, yard_of }
 import ./helpers/values { at }
 
 test "a night has its evening's date, across a clock change and by the date line" {
@@ -66,13 +66,13 @@ test "a night's hours hold every second of it that the Sun is down, and little m
 }
 
 test "tonight is last evening's night until sunrise" {
-  home = yard.parse(backyard_file)
+  home = yard_of(backyard_file)
   expect "{tonight(home, at("2027-01-06T{each("00", "07")}:00:00-07:00"))}" == "2027-01-05"
   expect "{tonight(home, at("2027-01-06T{each("08", "23")}:00:00-07:00"))}" == "2027-01-06"
 }
 
 test "under the midnight sun, tonight changes at noon" {
-  home = yard.parse(moved("78.2 15.6", "Europe/Oslo"))
+  home = yard_of(moved("78.2 15.6", "Europe/Oslo"))
   expect "{tonight(home, at("2027-06-10T12:00:00+02:00"))}" == "2027-06-09"
   expect "{tonight(home, at("2027-06-10T13:30:00+02:00"))}" == "2027-06-10"
 }

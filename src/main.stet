@@ -12,12 +12,14 @@ import ./app { App }
 import ./calendar { FirstNight }
 import ./catalog { Catalog }
 import ./download { ElementSet }
+import ./first_night
 import ./listing { NightCount }
 import ./month { Month }
 import ./search { Canceled }
 import ./view
 import ./waiting
 import ./yard { Yard }
+import ./yard_file
 
 // Shows a month of satellite passes over the yard that FILE describes.
 data Options {
@@ -73,10 +75,9 @@ fn load(options: Options) -> (Yard, FirstNight) {
     sets.append(download.parse(file.text(), io.read(file.path())))
   }
 
-  home = yard.parse(text, Catalog(sets))
+  home = yard_file.parse(text, Catalog(sets))
   first = options.from else calendar.tonight(home, Clock.now().seconds())
-  home.check_zone(calendar.solar_noon(home, first))
-  home.check_dates(first)
+  first_night.check(home, first)
   (home, first)
 }
 
@@ -87,7 +88,7 @@ fn report(file: Str?, line: Int?, message: Str) -> u8 {
 }
 
 // The yard's file only needs naming if a download could be meant.
-fn report_in_yard(mistake: yard.Mistake, options: Options) -> u8 {
+fn report_in_yard(mistake: yard_file.Mistake, options: Options) -> u8 {
   is_named = mistake.line_has_catalog or not options.elements.is_empty()
   report(if is_named { options.file.text() } else { none }, mistake.line, mistake.message)
 }
@@ -97,7 +98,7 @@ fn main() -> u8 {
   (home, first) = load(options) catch e {
     return match e {
       io.Error(reason) => io.report(1, "passes: {reason}")
-      yard.Mistake(mistake) => report_in_yard(mistake, options)
+      yard_file.Mistake(mistake) => report_in_yard(mistake, options)
       download.Mistake(mistake) => report(mistake.file, mistake.line, mistake.message)
     }
   }

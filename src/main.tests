@@ -281,11 +281,11 @@ test "a yard loads exactly if its clocks suit it, in any zone and on any date" {
     is_loaded = {
       _ = load(cli.read<Options>("passes"))
       true
-    } catch yard.Mistake { line: 2, .. } {
+    } catch yard_file.Mistake { line: 2, .. } {
       false
     }
 
-    home = Yard { ..yard.parse(file), satellites: [] }
+    home = Yard { ..yard_file.parse(file), satellites: [] }
     noon = Month(home, first).nights[0].span.start
     is_near = "08:00:00" <= home.format("%T", noon) <= "16:00:00"
     is_utc = zone_name.trim_prefix("Etc/") is "UTC" | "UCT" | "Universal" | "Zulu"

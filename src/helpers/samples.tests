@@ -8,6 +8,7 @@ import ../orbit { Elements, Orbit }
 import ../sky { Sky, Track }
 import ../skyline { Corner, Skyline }
 import ../yard { Yard }
+import ../yard_file
 import ./values { at }
 
 pub const backyard_file: Str = embed "../../examples/backyard.txt"
@@ -87,7 +88,7 @@ pub fn edited_set(edits: [(Int, Int, Str)]) -> Text {
 }
 
 pub fn yard_of(file: Str, sets: Str = sets_file) -> Yard {
-  yard.parse(file, Catalog(download.parse("sets.txt", sets)))
+  yard_file.parse(file, Catalog(download.parse("sets.txt", sets)))
 }
 
 pub fn month_of(file: Str, first: Str, sets: Str = sets_file) -> Month {
