@@ -12,96 +12,6 @@ pub fn Skyline.new(corners: [Corner]) -> Skyline {
   Skyline { corners: corners.sorted_by(corner => corner.azimuth) }
 }
 
-// Why the order of a list doesn't say which way its walls face, with the corner that's at fault.
-pub type Disorder = past_full_turn(Size) | parted_wall(Size)
-
-// A wall's first corner is the one that's reached first going clockwise. That can only be trusted
-// if the list goes once around that way, and has the wall's corners together.
-pub fn find_disorder(corners: [Corner]) -> Disorder? {
-  claim if result is none and has_wall(corners) {
-    never_turns_back(corners.map(corner => compass.normalize(corner.azimuth)))
-  }
-
-  walls = find_walls(corners)
-  if walls.is_empty() { return none }
-  directions = corners.map(corner => compass.normalize(corner.azimuth))
-  if find_past_full_turn(directions) is some(at) { return :past_full_turn(at) }
-  (_, parted) = try walls.first_where(((first, second)) => second != first + 1)
-  :parted_wall(parted)
-}
-
-// Returns the positions of each wall's two corners.
-fn find_walls(corners: [Corner]) -> List<(Size, Size)> {
-  claim if has_wall(corners) { not result.is_empty() }
-
-  var walls = List<(Size, Size)>()
-  var firsts = Map<u64, Size>()  // By the bits of their azimuth, with -0 as 0.
-  for at, corner in corners {
-    invariant if walls.is_empty() {
-      every earlier in corners[..at] {
-        firsts.get(earlier.azimuth.abs().bits()) is some(first)
-          and first < at
-          and corners[first].height == earlier.height
-      }
-    }
-
-    first = firsts.get_or_insert(corner.azimuth.abs().bits(), at)
-    if corners[first].height != corner.height { walls.push((first, at)) }
-  }
-
-  walls
-}
-
-// Turning clockwise, the direction only falls across north, and may then rise to where it began.
-fn find_past_full_turn(directions: [F64]) -> Size? {
-  proved require every direction in directions { 0.0 <= direction < 360.0 }
-
-  claim if result is none { never_turns_back(directions) }
-
-  var has_crossed_north = false
-  spec var north = 0  // The first position after it's crossed.
-  for at in 1..directions.size {
-    invariant 0 <= north < at and has_crossed_north == (north > 0)
-    invariant every j in 0..at {
-      every i in 0..j {
-        if i < north <= j { directions[j] <= directions[i] } else { directions[i] <= directions[j] }
-      }
-    }
-
-    if directions[at] < directions[at - 1] {
-      if has_crossed_north { return at }
-      has_crossed_north = true
-      spec north = at
-    }
-
-    if has_crossed_north and directions[at] > directions[0] { return at }
-  }
-
-  none
-}
-
-// A wall that's written as 0 and 360 doesn't count, since those say which side is which.
-spec fn has_wall(corners: [Corner]) -> Bool {
-  any i in 0..corners.size {
-    any j in i + 1..corners.size {
-      corners[i].azimuth == corners[j].azimuth and corners[i].height != corners[j].height
-    }
-  }
-}
-
-// No three of the directions, wherever they are in the list, are in counterclockwise order.
-spec fn never_turns_back(directions: [F64]) -> Bool {
-  every k in 0..directions.size {
-    every j in 0..k {
-      every i in 0..j {
-        not are_counterclockwise(directions[i], directions[j], directions[k])
-      }
-    }
-  }
-}
-
-spec fn are_counterclockwise(a: F64, b: F64, c: F64) -> Bool { c < b < a or a < c < b or b < a < c }
-
 pub fn Skyline.height_at(self, direction: F64) -> F64 {
   if @corners.is_empty() { return 0.0 }
   azimuth = compass.normalize(direction)

@@ -8,8 +8,9 @@ import ./compass
 import ./download
 import ./earth { Site }
 import ./orbit { Elements, Orbit }
+import ./outline { Outline, ThirdHeight }
 import ./sky { Sky }
-import ./skyline { Corner, Skyline }
+import ./skyline { Corner }
 import ./yard { Location, Satellite, Yard }
 
 // The end of civil twilight.
@@ -47,15 +48,14 @@ type Draft {
   location: Location? = none,
   zone: Zone? = none,
   dark_depth: F64? = none,
-  corners: List<Corner> = [],
-  corner_counts: Map<u64, Int> = Map(),  // By the bits of their direction.
+  outline: Outline = Outline(),
   satellites: List<Satellite> = [],
   followed: Set<Text> = Set(),  // Catalog numbers.
 }
 
 // A mistake in a set that the yard follows is a `download.Mistake`.
 pub fn parse(text: Str, sets: Catalog = Catalog([])) -> Yard {
-  var draft = Draft {}, corner_lines = List<Int>()
+  var draft = Draft {}
   for index, line in text.trim_prefix("\u{feff}").lines() {
     (content, _comment) = line.cut('#')
     draft.read(content.words().list(), index + 1, sets) catch BadLine(e) {
@@ -65,18 +65,16 @@ pub fn parse(text: Str, sets: Catalog = Catalog([])) -> Yard {
         line_has_catalog: content.contains("catalog="),
       }
     }
-
-    corner_lines.grow_to(draft.corners.size, index + 1)
   }
 
-  if skyline.find_disorder(draft.corners) is some(disorder) {
-    (at, problem) = match disorder {
-      :past_full_turn(at) => (at, "this line goes past a full turn")
-      :parted_wall(at) => (at, "the wall at {draft.corners[at].azimuth} could face either way")
+  if draft.outline.find_disorder() is some(disorder) {
+    (entry, problem) = match disorder {
+      :past_full_turn(entry) => (entry, "this line goes past a full turn")
+      :parted_wall(entry) => (entry, "the wall at {entry.corner.azimuth} could face either way")
     }
 
     fail Mistake {
-      line: corner_lines[at],
+      line: entry.line,
       message: "{problem}, so list the skyline clockwise, once around, with a wall's two lines together",
     }
   }
@@ -87,7 +85,7 @@ pub fn parse(text: Str, sets: Catalog = Catalog([])) -> Yard {
   Yard {
     sky: Sky {
       site: Site(location.latitude, location.longitude),
-      skyline: Skyline(draft.corners),
+      skyline: draft.outline.skyline(),
       dark_depth: draft.dark_depth else usual_dark_depth,
     },
     location,
@@ -116,7 +114,9 @@ fn Draft.read(edit self, words: [Str], line: Int, sets: Catalog) {
       if @dark_depth is not none { fail repeated(keyword) }
       @dark_depth = number(:dark, depth)
     }
-    "skyline" => @add_corner(read_corner(rest))
+    "skyline" => @outline.add(read_corner(rest), line) catch ThirdHeight(e) {
+      fail BadLine { message: "direction {e.direction} already has two heights" }
+    }
     "satellite" => {
       satellite = @read_satellite(rest, sets)
       if @satellites.any(other => other.name == satellite.name) { fail repeated(satellite.name) }
@@ -124,18 +124,6 @@ fn Draft.read(edit self, words: [Str], line: Int, sets: Catalog) {
     }
     else => fail expected("location, zone, dark, skyline or satellite, not {keyword}")
   }
-}
-
-// A wall has a foot and a top. Of three heights in one direction, the middle one would be ignored.
-fn Draft.add_corner(edit self, take corner: Corner) {
-  direction = compass.normalize(corner.azimuth)
-  edit count = @corner_counts.get_or_insert(direction.bits(), 0)
-  if count == 2 {
-    fail BadLine { message: "direction {direction} already has two heights" }
-  }
-
-  count += 1
-  @corners.push(corner)
 }
 
 fn read_corner(words: [Str]) -> Corner {

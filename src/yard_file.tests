@@ -1,6 +1,7 @@
 import random
 import ./helpers/samples { edited_set, yard_of }
 import ./helpers/values { at, is_near }
+import ./skyline { Skyline }
 
 const place = "location 40 -105.5\nzone America/Denver\n"
 
