@@ -10,7 +10,7 @@ fn catalog_of(files: [Text]) -> Catalog {
 // Returns the file whose set is chosen, or else the mistake.
 fn choice(files: [Text]) -> Text {
   chosen = catalog_of(files).choose("25544") catch e {
-    return "{e.file} {e.line else 0}: {e.message}"
+    return "{e.file else ""} {e.line else 0}: {e.message}"
   }
 
   chosen?.line.file else "none"

@@ -1,9 +1,7 @@
 // Finds the two-line element sets in a download, and refuses it if any of them is damaged.
+import ./mistake { Mistake }
 
 const line_width = 69
-
-// `line` is none if the mistake is in the download as a whole.
-pub data Mistake { file: Text, line: Int?, message: Text }
 
 // One of a set's two lines, and where it was found.
 pub type Line { pub readonly file: Text, pub readonly number: Int, pub readonly text: List<u8> }

@@ -2,7 +2,10 @@ import ./helpers/samples { sets_file, with_checksum, with_lines }
 
 // Returns each set's first line and its catalog number, or else the mistake.
 fn outcome(contents: [u8]) -> Text {
-  sets = parse("sets.txt", contents) catch e { return "{e.file} {e.line else 0}: {e.message}" }
+  sets = parse("sets.txt", contents) catch e {
+    return "{e.file else ""} {e.line else 0}: {e.message}"
+  }
+
   sets.map(set => "{set.first.number}={set.first.catalog_number()}").join(" ")
 }
 

@@ -3,8 +3,8 @@ import zone
 import ./calendar { FirstNight }
 import ./clock
 import ./compass
+import ./mistake { Mistake }
 import ./yard { Yard }
-import ./yard_file { Mistake }
 
 // How far a zone's clocks may be from the yard's mean solar time, unless it's this near a pole.
 const max_hours_off = 4
@@ -28,6 +28,7 @@ fn check_zone(home: Yard, second: Int) {
   if compass.turn(meridian, home.location.longitude).abs() > 15.0 * F64(max_hours_off) {
     name = home.zone.name() else panic("a zone is loaded by its name")
     fail Mistake {
+      file: home.location.file,
       line: home.location.line,
       message: "the clocks in {name} are more than {max_hours_off} hours from the Sun's time here, so check the zone and the longitude (west longitudes are negative)",
     }

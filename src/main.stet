@@ -14,6 +14,7 @@ import ./catalog { Catalog }
 import ./download { ElementSet }
 import ./first_night
 import ./listing { NightCount }
+import ./mistake { Mistake }
 import ./month { Month }
 import ./search { Canceled }
 import ./view
@@ -75,22 +76,10 @@ fn load(options: Options) -> (Yard, FirstNight) {
     sets.append(download.parse(file.text(), io.read(file.path())))
   }
 
-  home = yard_file.parse(text, Catalog(sets))
+  home = yard_file.parse(options.file.text(), text, Catalog(sets))
   first = options.from else calendar.tonight(home, Clock.now().seconds())
   first_night.check(home, first)
   (home, first)
-}
-
-fn report(file: Str?, line: Int?, message: Str) -> u8 {
-  in_file = if file is some(name) { "{name}: " } else { "" }
-  place = if line is some(number) { "line {number}: " } else { "" }
-  io.report(1, "passes: {system.unquoted_line(in_file + place + message)}")
-}
-
-// The yard's file only needs naming if a download could be meant.
-fn report_in_yard(mistake: yard_file.Mistake, options: Options) -> u8 {
-  is_named = mistake.line_has_catalog or not options.elements.is_empty()
-  report(if is_named { options.file.text() } else { none }, mistake.line, mistake.message)
 }
 
 fn main() -> u8 {
@@ -98,8 +87,7 @@ fn main() -> u8 {
   (home, first) = load(options) catch e {
     return match e {
       io.Error(reason) => io.report(1, "passes: {reason}")
-      yard_file.Mistake(mistake) => report_in_yard(mistake, options)
-      download.Mistake(mistake) => report(mistake.file, mistake.line, mistake.message)
+      Mistake(found) => io.report(1, "passes: {system.unquoted_line(found.description())}")
     }
   }
 

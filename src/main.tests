@@ -8,6 +8,7 @@ import unix { FakeTerminal }
 import extra/tui
 import ./helpers/samples {
   backyard_file, followed_file, january_15, january_16, midnight_file, moved, sets_file, with_lines,
+  yard_of,
 }
 import ./helpers/values { at }
 
@@ -281,11 +282,11 @@ test "a yard loads exactly if its clocks suit it, in any zone and on any date" {
     is_loaded = {
       _ = load(cli.read<Options>("passes"))
       true
-    } catch yard_file.Mistake { line: 2, .. } {
+    } catch Mistake { line: 2, .. } {
       false
     }
 
-    home = Yard { ..yard_file.parse(file), satellites: [] }
+    home = Yard { ..yard_of(file), satellites: [] }
     noon = Month(home, first).nights[0].span.start
     is_near = "08:00:00" <= home.format("%T", noon) <= "16:00:00"
     is_utc = zone_name.trim_prefix("Etc/") is "UTC" | "UCT" | "Universal" | "Zulu"
@@ -378,6 +379,7 @@ test "with no download, the yard's file is named just if the bad line asks for o
   (line, message) = each(
     ("satellite Hubble catalog=HST", "yard.txt: line 31: expected a catalog number"),
     ("satelite Hubble catalog=20580", "yard.txt: line 31: expected location, zone,"),
+    ("skyline 180 7 catalog=", "line 31: this line goes past a full turn"),  // It was read.
     ("satellite Hubble # catalog=20580", "line 31: the satellite has no altitude"),
   )
   expect refusal(backyard_file + line).starts_with("passes: {message}")

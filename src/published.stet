@@ -2,6 +2,7 @@
 import time { Date }
 import ./clock
 import ./download { ElementSet, Line }
+import ./mistake { Mistake }
 import ./orbit { Elements }
 
 const micros_a_day = 1_000_000 * clock.day
@@ -102,9 +103,7 @@ fn checked_epoch(set: ElementSet) -> Moment {
   moment
 }
 
-pub fn unreadable_epoch(set: ElementSet) -> download.Mistake {
-  unreadable(set.first, "epoch", 19, 32)
-}
+pub fn unreadable_epoch(set: ElementSet) -> Mistake { unreadable(set.first, "epoch", 19, 32) }
 
 fn number(line: Line, wanted: Field) -> F64 {
   (first, last) = (wanted.first, wanted.last)
@@ -146,7 +145,7 @@ fn decimal(text: [u8]) -> F64? {
   if text.all(byte => decimal_marks.has(byte)) { text.to_float() } else { none }
 }
 
-fn unreadable(line: Line, title: Str, first: Int, last: Int) -> download.Mistake {
+fn unreadable(line: Line, title: Str, first: Int, last: Int) -> Mistake {
   line.mistake("can't read the {title} in columns {first}–{last}: {shown(line, first - 1, last)}")
 }
 

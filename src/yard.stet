@@ -8,8 +8,8 @@ import ./sky { Sky, Track }
 // `set` is none if the orbit is hand-written.
 pub data Satellite { name: Text, orbit: Orbit, set: Chosen? = none }
 
-// In degrees north and east, with the line of the file that gives it.
-pub data Location { latitude: F64, longitude: F64, line: Int }
+// In degrees north and east. `file` and `line` say where it's given, for a `Mistake` about it.
+pub data Location { latitude: F64, longitude: F64, file: Text?, line: Int }
 
 pub data Yard { sky: Sky, location: Location, zone: Zone, satellites: List<Satellite> }
 

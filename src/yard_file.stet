@@ -7,17 +7,15 @@ import ./catalog { Catalog, Chosen }
 import ./compass
 import ./download
 import ./earth { Site }
+import ./mistake { Mistake }
 import ./orbit { Elements, Orbit }
-import ./outline { Outline, ThirdHeight }
+import ./outline { Disorder, Outline, ThirdHeight }
 import ./sky { Sky }
 import ./skyline { Corner }
 import ./yard { Location, Satellite, Yard }
 
 // The end of civil twilight.
 const usual_dark_depth = 6.0
-
-// `line` is none if the mistake is a line that's missing.
-pub data Mistake { line: Int?, message: Text, line_has_catalog: Bool = false }
 
 type BadLine { message: Text }
 
@@ -45,6 +43,7 @@ const length_units = [
 
 // What the lines so far have said.
 type Draft {
+  file: Text?,  // What a mistake calls the file, if it needs naming.
   location: Location? = none,
   zone: Zone? = none,
   dark_depth: F64? = none,
@@ -53,45 +52,58 @@ type Draft {
   followed: Set<Text> = Set(),  // Catalog numbers.
 }
 
-// A mistake in a set that the yard follows is a `download.Mistake`.
-pub fn parse(text: Str, sets: Catalog = Catalog([])) -> Yard {
-  var draft = Draft {}
+// A mistake names `file` only if a download could be meant instead: because there is one, or
+// because the bad line asks for one.
+pub fn parse(file: Str, text: Str, sets: Catalog = Catalog([])) -> Yard {
+  var draft = Draft { file: if sets.is_empty() { none } else { file } }
   for index, line in text.trim_prefix("\u{feff}").lines() {
     (content, _comment) = line.cut('#')
-    draft.read(content.words().list(), index + 1, sets) catch BadLine(e) {
-      fail Mistake {
-        line: index + 1,
-        message: e.message,
-        line_has_catalog: content.contains("catalog="),
-      }
+    words = content.words().list()
+    draft.read(words, index + 1, sets) catch BadLine(e) {
+      named = if asks_for_download(words) { some("{file}") } else { draft.file }
+      fail Mistake { file: named, line: index + 1, message: e.message }
     }
   }
 
-  if draft.outline.find_disorder() is some(disorder) {
-    (entry, problem) = match disorder {
-      :past_full_turn(entry) => (entry, "this line goes past a full turn")
-      :parted_wall(entry) => (entry, "the wall at {entry.corner.azimuth} could face either way")
-    }
+  draft.finish()
+}
 
-    fail Mistake {
-      line: entry.line,
-      message: "{problem}, so list the skyline clockwise, once around, with a wall's two lines together",
-    }
-  }
+// The line couldn't be read, so this can't rely on its keyword or on its keys being right.
+fn asks_for_download(words: [Str]) -> Bool { words.any(word => word.contains("catalog=")) }
 
-  location = draft.location else fail missing("location")
-  local_zone = draft.zone else fail missing("zone")
-  if draft.satellites.is_empty() { fail missing("satellite") }
+// Checks what no one line can show.
+fn Draft.finish(take self) -> Yard {
+  if @outline.find_disorder() is some(disorder) { fail @out_of_order(disorder) }
+  location = @location else fail @missing("location")
+  local_zone = @zone else fail @missing("zone")
+  if @satellites.is_empty() { fail @missing("satellite") }
   Yard {
     sky: Sky {
       site: Site(location.latitude, location.longitude),
-      skyline: draft.outline.skyline(),
-      dark_depth: draft.dark_depth else usual_dark_depth,
+      skyline: @outline.skyline(),
+      dark_depth: @dark_depth else usual_dark_depth,
     },
     location,
     zone: local_zone,
-    satellites: draft.satellites,
+    satellites: @satellites,
   }
+}
+
+fn Draft.out_of_order(self, disorder: Disorder) -> Mistake {
+  (entry, problem) = match disorder {
+    :past_full_turn(entry) => (entry, "this line goes past a full turn")
+    :parted_wall(entry) => (entry, "the wall at {entry.corner.azimuth} could face either way")
+  }
+
+  Mistake {
+    file: @file,
+    line: entry.line,
+    message: "{problem}, so list the skyline clockwise, once around, with a wall's two lines together",
+  }
+}
+
+fn Draft.missing(self, keyword: Str) -> Mistake {
+  Mistake { file: @file, line: none, message: "there's no {keyword} line" }
 }
 
 fn Draft.read(edit self, words: [Str], line: Int, sets: Catalog) {
@@ -102,7 +114,7 @@ fn Draft.read(edit self, words: [Str], line: Int, sets: Catalog) {
       [north, east] = rest else fail expected("location LATITUDE LONGITUDE")
       if @location is not none { fail repeated(keyword) }
       (latitude, longitude) = (number(:latitude, north), number(:longitude, east))
-      @location = Location { latitude, longitude, line }
+      @location = Location { latitude, longitude, file: @file, line }
     }
     "zone" => {
       [name] = rest else fail expected("zone NAME")
@@ -225,5 +237,3 @@ fn number(quantity: Quantity, word: Str) -> F64 {
 fn expected(what: Str) -> BadLine { BadLine { message: "expected {what}" } }
 
 fn repeated(what: Str) -> BadLine { BadLine { message: "{what} is given twice" } }
-
-fn missing(keyword: Str) -> Mistake { Mistake { line: none, message: "there's no {keyword} line" } }

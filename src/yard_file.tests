@@ -16,7 +16,7 @@ fn complaint(text: Str) -> Text {
 }
 
 test "every line of a file is read" {
-  read = parse(
+  read = yard_of(
     "\u{feff}# Mine\r\n{place}\ndark 12 # deep\nskyline sw 30 old oak\nskyline 10 5\n{station}"
   )
   corners = [
@@ -32,7 +32,7 @@ test "every line of a file is read" {
 }
 
 test "only the skyline and the darkness may be left out" {
-  expect parse(place + station).sky.dark_depth == 6.0
+  expect yard_of(place + station).sky.dark_depth == 6.0
   expect complaint("") == "0: there's no location line"
   expect complaint("location 0 0") == "0: there's no zone line"
   expect complaint(place) == "0: there's no satellite line"
@@ -82,8 +82,8 @@ test "an orbit has to be whole" {
 
 test "an epoch's fraction of a second and its offset from UTC aren't dropped" {
   start = at("2027-01-01T00:00:00Z")
-  position = parse(place + station).satellites[0].orbit.position(start)
-  late = parse(place + station.replace("00:00:00Z", "02:00:00.75+02:00")).satellites[0].orbit
+  position = yard_of(place + station).satellites[0].orbit.position(start)
+  late = yard_of(place + station.replace("00:00:00Z", "02:00:00.75+02:00")).satellites[0].orbit
 
   // It flies at 7.66 km a second.
   expect is_near((late.position(start) - position).length(), 0.75 * 7.66, 0.01)
@@ -228,7 +228,7 @@ test "a skyline is read as it stands or is refused, from any start and going eit
       walls.is_empty()
     }
 
-    read = parse(place + station + lines.join("")) catch _ {
+    read = yard_of(place + station + lines.join("")) catch _ {
       expect not is_clear
       continue
     }
@@ -275,7 +275,7 @@ test "every skyline of up to five lines is accepted or blamed as someone who tur
     file = lines.map(((direction, height)) => "skyline {direction} {height}\n").join("")
 
     // A good skyline leaves only the missing lines to complain of.
-    _ = parse(file) catch Mistake(e) {
+    _ = parse("yard.txt", file) catch Mistake(e) {
       expect (file, e.line) == (file, line_at_fault(lines))
       continue
     }

@@ -88,7 +88,7 @@ pub fn edited_set(edits: [(Int, Int, Str)]) -> Text {
 }
 
 pub fn yard_of(file: Str, sets: Str = sets_file) -> Yard {
-  yard_file.parse(file, Catalog(download.parse("sets.txt", sets)))
+  yard_file.parse("yard.txt", file, Catalog(download.parse("sets.txt", sets)))
 }
 
 pub fn month_of(file: Str, first: Str, sets: Str = sets_file) -> Month {
