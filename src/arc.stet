@@ -1,5 +1,4 @@
 // One pass, as it's shown for one night.
-import zone { Zone }
 import ./changes { Change }
 import ./clock { Span }
 import ./month { Month, Night }
@@ -7,20 +6,15 @@ import ./passes { Pass, Stretch }
 import ./rough
 import ./search { Flyover }
 import ./sky { Track }
+import ./times { Notation }
 import ./yard { Yard }
-import ./zones
-
-// What follows each of a pass's times. An offset from UTC stands in for a name that wouldn't help.
-pub type ZoneLabel = nothing | name | offset
 
 pub type Arc {
   pub readonly name: Text,
   pub readonly track: Track,
   pub readonly span: Span,
   pub readonly is_whole: Bool,
-  // It has a time that's before or after the night it's shown for.
-  pub readonly leaves_night: Bool,
-  pub readonly zone_label: ZoneLabel,
+  pub readonly notation: Notation,
   pub readonly stretches: List<Stretch>,
   pub readonly changes: List<Change>,
   pub readonly peak: Int,         // The second at which it's highest.
@@ -49,17 +43,15 @@ pub fn Arc.new(forecast: Month, night: Night, index: Size) -> Arc {
   track = forecast.yard.track(flyover.satellite)
   is_whole = is_shown_whole(pass)
   span = shown_span(pass, night)
-  leaves_night = is_whole and not (night.span.has(span.start) and night.span.has(span.end))
   stretches = pass.stretches_in(span)
   moments = changes.during(pass).filter(change => is_whole or night.span.has(change.second))
-  times = given_times(moments, stretches)
+  given = given_times(moments, stretches)
   Arc {
     name: forecast.yard.satellites[flyover.satellite].name,
     track,
     span,
     is_whole,
-    leaves_night,
-    zone_label: choose_zone_label(forecast.yard.zone, span, times, night.span, leaves_night),
+    notation: Notation(forecast.yard.zone, span, is_whole, given, night.span),
     stretches,
     changes: moments,
     peak: find_peak(track, span),
@@ -69,30 +61,12 @@ pub fn Arc.new(forecast: Month, night: Night, index: Size) -> Arc {
 
 // Where the night cuts a pass, a visible part can begin or end with no change.
 fn given_times(moments: [Change], stretches: [Stretch]) -> List<Int> {
-  var times = moments.map(change => change.second)
+  var seconds = moments.map(change => change.second)
   for stretch in stretches {
-    if stretch.sight == :visible { times.extend([stretch.span.start, stretch.span.end]) }
+    if stretch.sight == :visible { seconds.extend([stretch.span.start, stretch.span.end]) }
   }
 
-  times
-}
-
-fn choose_zone_label(
-  clocks: Zone,
-  span: Span,
-  times: [Int],
-  night: Span,
-  has_weekdays: Bool,
-) -> ZoneLabel {
-  // The set is the first second after the span.
-  do_clocks_change = not zones.changes_during(clocks, Span { ..span, end: span.end + 1 }).is_empty()
-  is_doubtful = times.any(second => {
-    zones.is_repeated(clocks, second)
-      or (not has_weekdays and zones.is_repeated_in(clocks, second, night))
-  })
-
-  if not do_clocks_change and not is_doubtful { return :nothing }
-  if zones.has_distinct_names(clocks, span) { :name } else { :offset }
+  seconds
 }
 
 // The arc has this pass's satellite and times. The night only cuts a pass of more than a day.
@@ -125,26 +99,8 @@ pub spec fn Arc.shows(self, flyover: Flyover, home: Yard, night: Night) -> Bool 
     and rough.is_right(@rough_days, home.satellites[flyover.satellite], @span)
     and has_times
     and has_ends
-    and (@leaves_night or every change in @changes { night.span.has(change.second) })
+    and (@notation.leaves_night or every change in @changes { night.span.has(change.second) })
     and every change in @changes { change.is_true_to(flyover.pass, @track) }
-}
-
-// A time with no day would be taken for one of the night that's selected.
-pub fn Arc.time(self, home: Yard, second: Int) -> Text {
-  if @leaves_night { @time_with_day(home, second) } else { @time_of_day(home, second) }
-}
-
-pub fn Arc.time_with_day(self, home: Yard, second: Int) -> Text {
-  home.format("%a ", second) + @time_of_day(home, second)
-}
-
-fn Arc.time_of_day(self, home: Yard, second: Int) -> Text {
-  time = home.format("%H:%M:%S", second)
-  match @zone_label {
-    :nothing => time
-    :name => time + home.format(" %Z", second)
-    :offset => "{time} UTC{zones.signed(zones.offset_at(home.zone, second))}"
-  }
 }
 
 pub fn Arc.visible_spans(self) -> List<Span> {

@@ -31,7 +31,7 @@ pub fn draw(edit frame: Frame, pass: Arc, home: Yard, marked_change: Size) {
     (verb, _) = change.description().cut(' ')
     picture.label(
       pass.track.point(change.second),
-      "{verb} {pass.time(home, change.second)}",
+      "{verb} {pass.notation.time(home, change.second)}",
       palette.marker,
     )
   }

@@ -5,8 +5,8 @@ import ./clock { Span }
 import ./month { Month, Night }
 import ./passes
 import ./search { Flyover }
-import ./strip_view
 import ./summary
+import ./times
 import ./yard { Yard }
 
 pub type NightCount = Int where 1 <= it <= month.night_count
@@ -25,7 +25,7 @@ spec fn Part.is_true_to(self, home: Yard, night: Night) -> Bool {
 pub fn lines(forecast: Month, count: NightCount) -> List<Text> {
   var found = List<Text>()
   for night_index in 0..count {
-    found.push(strip_view.night_title(forecast.nights[night_index]))
+    found.push(times.night_title(forecast.nights[night_index].date))
     parts = night_parts(forecast, night_index)
     if parts.is_empty() { found.push("  Nothing visible") }
     for part in parts { found.push("  {part.line}") }
@@ -119,7 +119,9 @@ fn pass_parts(forecast: Month, night: Night, index: Size) -> List<Part> {
 // Each of a rough pass's lines has the warning, since any of them may be read alone.
 fn describe(span: Span, pass: Arc, home: Yard) -> Text {
   claim if span.size() != clock.day {
-    result.starts_with("{pass.time(home, span.start)}–{pass.time(home, span.end)}  ")
+    result.starts_with(
+      "{pass.notation.time(home, span.start)}–{pass.notation.time(home, span.end)}  "
+    )
   }
 
   claim if span.size() == clock.day {
@@ -129,14 +131,8 @@ fn describe(span: Span, pass: Arc, home: Yard) -> Text {
 
   claim result.ends_with(summary.warning(pass) else printf.replace_control_chars(pass.name))
 
-  // Without its weekdays, a part from noon to noon would read as no time at all.
-  times = if span.size() == clock.day {
-    "{pass.time_with_day(home, span.start)}–{pass.time_with_day(home, span.end)}"
-  } else {
-    "{pass.time(home, span.start)}–{pass.time(home, span.end)}"
-  }
-
+  hours = pass.notation.lone_range(home, span)
   places = "{summary.place(pass, span.start)} to {summary.place(pass, span.end)}"
   warning = if summary.warning(pass) is some(text) { "  {text}" } else { "" }
-  "{times}  {places}  {printf.replace_control_chars(pass.name)}{warning}"
+  "{hours}  {places}  {printf.replace_control_chars(pass.name)}{warning}"
 }

@@ -1,12 +1,11 @@
 // Draws the month as a strip, with a row for each night and time running from left to right.
-import zone
 import extra/tui { Frame, Style }
 import ./app { App }
 import ./clock { Span, hour, minute }
-import ./month { Night }
 import ./palette
 import ./row_mark { RowMark }
 import ./strip { Axis }
+import ./times
 import ./yard { Yard }
 import ./zones
 
@@ -26,10 +25,6 @@ const mark_gaps = [
   2 * hour,
   3 * hour,
 ]
-
-pub fn date_label(night: Night) -> Text { zone.format("%a %e %b", night.date.start_of_day()) }
-
-pub fn night_title(night: Night) -> Text { "Night of {date_label(night)}" }
 
 // The strip has `columns` columns from `left` on, and a row for each of `rows` nights from `top`
 // on. Clock marks start at `mark_left`.
@@ -80,7 +75,7 @@ pub fn draw(edit frame: Frame, state: App) {
     axis = state.axis(index, layout.columns)
     frame.put(layout.mark_left, row, mark.label(), palette.strong)
     draw_night(edit frame, layout.left, row, state, index, axis)
-    date = date_label(night) + if state.has_rough_pass(index) { "~" } else { " " }
+    date = times.date_label(night.date) + if state.has_rough_pass(index) { "~" } else { " " }
     if index == state.night_index {
       frame.put(0, row, "▸ {date}", Style { reverse: true })
       draw_ruler(edit frame, layout.left, state.month.yard, axis)

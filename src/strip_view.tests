@@ -68,7 +68,7 @@ fn check_rows(state: App, watched: [List<Watched>], size: (Int, Int)) {
   left = left_edge(frame)
   (nights, lines, runs) = (state.month.nights, frame.text().lines(), frame.runs())
   ruler = state.axis(state.night_index, size.0 - left)
-  top = nights.find_where(night => lines[ruler_height].contains(date_label(night)))
+  top = nights.find_where(night => lines[ruler_height].contains(times.date_label(night.date)))
     else panic("no date")
   expect top <= state.night_index < top + size.1 - ruler_height
 
@@ -76,7 +76,7 @@ fn check_rows(state: App, watched: [List<Watched>], size: (Int, Int)) {
     index = top + row - ruler_height
     letters = lines[row].pad_end(size.0).char_list()
     inks = runs[row].flat_map(run => List.filled(run.text.char_count(), run.style.color))
-    expect lines[row].contains(date_label(nights[index]))
+    expect lines[row].contains(times.date_label(nights[index].date))
     expect (letters[0] == '▸') == (index == state.night_index)
 
     for column, letter in letters[left..] {

@@ -9,13 +9,18 @@ import ./yard { Yard }
 pub fn overview(pass: Arc, home: Yard) -> Text {
   claim result.starts_with(
     if pass.is_whole {
-      "{pass.name} is up {zoned_times(pass, home)},"
+      "{pass.name} is up {pass.notation.zoned_range(home, pass.span)},"
     } else {
       "{pass.name} is up for more than a day,"
     }
   )
 
-  hours = if pass.is_whole { zoned_times(pass, home) } else { "for more than a day" }
+  hours = if pass.is_whole {
+    pass.notation.zoned_range(home, pass.span)
+  } else {
+    "for more than a day"
+  }
+
   top = pass.track.point(pass.peak)
   "{pass.name} is up {hours}, and reaches {top.elevation.to_fixed(0)}° in the {compass.name(top.azimuth)}"
 }
@@ -48,12 +53,13 @@ pub fn visibility(pass: Arc, home: Yard) -> Text {
 
 // Says when and where a change happens, in columns that line up.
 pub fn change_line(change: Change, pass: Arc, home: Yard) -> Text {
-  claim result.starts_with(pass.time(home, change.second))
+  claim result.starts_with(pass.notation.time(home, change.second))
     and result.ends_with(change.description())
 
   // A zone's names can differ in length, as CEST and CET do.
-  width = pass.changes.map(other => pass.time(home, other.second).size).max() else 0
-  "{pass.time(home, change.second).pad_end(width)}  {place(pass, change.second)}  {change.description()}"
+  width = pass.changes.map(other => pass.notation.time(home, other.second).size).max() else 0
+  time = pass.notation.time(home, change.second).pad_end(width)
+  "{time}  {place(pass, change.second)}  {change.description()}"
 }
 
 // Says where the satellite is, in columns that line up.
@@ -67,22 +73,7 @@ pub fn place(pass: Arc, second: Int) -> Text {
 }
 
 fn listed(spans: [Span], pass: Arc, home: Yard) -> Text {
-  spans.map(span => "{pass.time(home, span.start)}–{pass.time(home, span.end)}").join(", ")
-}
-
-// Unless each time names its zone, the set does, and so does the rise if the zone was then renamed.
-fn zoned_times(pass: Arc, home: Yard) -> Text {
-  claim result.starts_with(pass.time(home, pass.span.start))
-  claim result.contains("–{pass.time(home, pass.span.end)}")
-
-  span = pass.span
-  if pass.zone_label is not :nothing {
-    return "{pass.time(home, span.start)}–{pass.time(home, span.end)}"
-  }
-
-  (start_zone, end_zone) = (home.format(" %Z", span.start), home.format(" %Z", span.end))
-  own_zone = if start_zone == end_zone { "" } else { start_zone }
-  "{pass.time(home, span.start)}{own_zone}–{pass.time(home, span.end)}{end_zone}"
+  spans.map(span => pass.notation.range(home, span)).join(", ")
 }
 
 fn duration(seconds: Int) -> Text {

@@ -9,6 +9,7 @@ import ./palette
 import ./sky { Sight }
 import ./strip_view
 import ./summary
+import ./times
 import ./yard { Yard }
 
 // The list of a pass's changes scrolls if it's longer than this.
@@ -81,7 +82,7 @@ fn show_strip(edit state: App, selected: Arc?) {
 }
 
 fn show_arc(edit state: App, pass: Arc) {
-  heading(strip_view.night_title(state.night()))
+  heading(times.night_title(state.night().date))
   home = state.month.yard
   ui.with_size((_, rows) => {
     ui.canvas((edit frame) => arc_view.draw(edit frame, pass, home, state.marked_change))
@@ -113,7 +114,7 @@ fn show_summary(pass: Arc, home: Yard) {
   text = summary.visibility(pass, home)
 
   // With their zones the times take more room, and cutting the line could part one from its zone.
-  if pass.zone_label is :nothing {
+  if pass.notation.zone_label is :nothing {
     ui.label(text, style)
   } else {
     ui.column(height: :at_most(max_visibility_rows), () => ui.text(text, style))

@@ -528,7 +528,7 @@ test "the warning takes nothing from a summary, or from an arc" {
         .map(line => if warned_days(line) is none { "{line}" } else { "─".repeat(80) })
         .join("\n")
       == unwarned.lines().join("\n")
-    if state.arc()?.zone_label == :name { count_zoned += 1 }
+    if state.arc()?.notation.zone_label == :name { count_zoned += 1 }
     state.move_pass(:later)
     by_hand.move_pass(:later)
   }
