@@ -1,11 +1,9 @@
 // What the user is looking at. This module knows nothing about the screen.
 import ./arc { Arc }
 import ./clock { Span }
+import ./filter { Filter }
 import ./month { Month, Night }
-import ./passes { Stretch }
-import ./rough
-import ./search { Flyover }
-import ./sky { Sight }
+import ./passes
 import ./strip { Axis }
 
 pub table Direction | step: Int {
@@ -26,8 +24,7 @@ pub type App {
   pub readonly night_index: Size = 0,
   pub readonly zoom: Zoom = :whole_night,
   pub readonly is_arc_open: Bool = false,  // The selected pass is shown in place of the strip.
-  pub readonly is_visible_only: Bool = false,
-  pub readonly only_satellite: Size? = none,  // A position in the yard's list.
+  pub readonly filter: Filter = Filter {},
 
   // A position in `month.flyovers`. It's none only if the night shows no pass.
   pub readonly selected: Size? = none,
@@ -143,145 +140,21 @@ pub fn App.reach(self) -> Span {
   }
 }
 
-// Returns the color of each column in a night's row.
-pub fn App.colors(self, night_index: Size, axis: Axis) -> List<Sight?> {
-  require night_index < @month.nights.size
-
-  claim result.size == axis.columns
-
-  // Nothing is made up, and no second of the night looks better than its column.
-  claim every column, color in result {
-    if axis.cell(column) returns cell {
-      (if color is some(sight) { @may_show(sight, cell) } else { true }) and every sight: Sight {
-        if @must_show(sight, cell, night_index) { strip.does_justice(color, sight) }
-      }
-    }
-  }
-
-  axis.paint(@shown_stretches(night_index))
-}
-
-// Some satellite looks like `sight` during `cell`.
-pub spec fn App.may_show(self, sight: Sight, cell: Span) -> Bool {
-  any satellite in 0..@month.yard.satellites.size {
-    any second in cell.start..cell.end { @shows(satellite, second, sight) }
-  }
-}
-
-// The same, at a second in the night's hours, and for a satellite whose leaps are safe.
-pub spec fn App.must_show(self, sight: Sight, cell: Span, night_index: Size) -> Bool {
-  hours = @month.nights[night_index].sun_down else return false
-  any satellite in 0..@month.yard.satellites.size {
-    passes.can_leap(@month.yard.track(satellite), @month.searched)
-      and any second in cell.start..cell.end {
-        hours.has(second) and @shows(satellite, second, sight)
-      }
-  }
-}
-
-spec fn App.shows(self, satellite: Size, second: Int, sight: Sight) -> Bool {
-  @lets_through(satellite, sight) and @month.yard.track(satellite).sight(second) == sight
-}
-
-spec fn App.lets_through(self, satellite: Size, sight: Sight) -> Bool {
-  (@only_satellite is none or @only_satellite == satellite)
-    and (sight == :visible or not @is_visible_only)
-}
-
-fn App.shown_stretches(self, night_index: Size) -> List<Stretch> {
-  require night_index < @month.nights.size
-
-  claim every stretch in result { @is_real(stretch) }
-  claim every cell: Span {
-    every sight: Sight {
-      if @must_show(sight, cell, night_index) {
-        any stretch in result { stretch.sight == sight and stretch.span.overlaps(cell) }
-      }
-    }
-  }
-
-  listed = @month.nights[night_index].flyovers
-  var shown = List<Stretch>()
-  for done, index in listed {
-    invariant every stretch in shown { @is_real(stretch) }
-    invariant every earlier in listed[..done] {
-      every stretch in @month.flyovers[earlier].pass.stretches {
-        if @lets_through(@month.flyovers[earlier].satellite, stretch.sight) { shown.has(stretch) }
-      }
-    }
-
-    shown.append(@shown_parts(index))
-  }
-
-  proof month.nights_have_every_sight(@month, night_index)
-  shown
-}
-
-spec fn App.is_real(self, stretch: Stretch) -> Bool {
-  any satellite in 0..@month.yard.satellites.size {
-    @lets_through(satellite, stretch.sight) and stretch.is_true_to(@month.yard.track(satellite))
-  }
-}
-
-fn App.shown_parts(self, index: Size) -> List<Stretch> {
-  flyover = @month.flyovers[index]
-  if @only_satellite is some(only) and flyover.satellite != only { return [] }
-  flyover.pass.stretches.filter(stretch => stretch.sight == :visible or not @is_visible_only)
-}
-
-// Returns the passes that can be selected in `night`.
-fn App.shown_flyovers(self, night: Night) -> List<Size> {
-  claim every index in result { night.flyovers.has(index) }
-
-  night.flyovers.filter(index => @is_shown(index, night))
-}
-
-fn App.is_shown(self, index: Size, night: Night) -> Bool {
-  @shown_parts(index).any(part => part.span.overlaps(night.span))
-}
-
-// Whether any of the night's passes that the filters let through is rough.
-pub fn App.has_rough_pass(self, night_index: Size) -> Bool {
-  require night_index < @month.nights.size
-
-  claim result == any index in @month.nights[night_index].flyovers {
-    @shows_rough(@month.flyovers[index], @month.nights[night_index])
-  }
-
-  night = @month.nights[night_index]
-  night.flyovers.any(index => {
-    flyover = @month.flyovers[index]
-    satellite = @month.yard.satellites[flyover.satellite]
-    rough.days(satellite, arc.shown_span(flyover.pass, night)) is not none
-      and @is_shown(index, night)
-  })
-}
-
-spec fn App.shows_rough(self, flyover: Flyover, night: Night) -> Bool {
-  whole = flyover.pass.span
-  judged = if whole.end - whole.start <= 86_400 { whole } else { whole.cut_to(night.span) }
-  flyover.satellite < @month.yard.satellites.size
-    and rough.is_rough(@month.yard.satellites[flyover.satellite], judged)
-    and any stretch in flyover.pass.stretches {
-      @lets_through(flyover.satellite, stretch.sight) and stretch.span.overlaps(night.span)
-    }
-}
-
 pub fn App.toggle_visible_only(edit self) {
-  @is_visible_only = not @is_visible_only
+  @filter.is_visible_only = not @filter.is_visible_only
   @reselect_if_hidden()
 }
 
 // Shows each satellite alone in turn, and then all again. They share a row on the strip, where one
 // that's visible all night would cover the rest.
 pub fn App.cycle_satellites(edit self) {
-  next = if @only_satellite is some(only) { only + 1 } else { 0 }
-  @only_satellite = if next < @month.yard.satellites.size { next } else { none }
+  next = if @filter.only_satellite is some(only) { only + 1 } else { 0 }
+  @filter.only_satellite = if next < @month.yard.satellites.size { next } else { none }
   @reselect_if_hidden()
 }
 
 fn App.reselect_if_hidden(edit self) {
-  if not @shown_flyovers(@night()).any(index => index == @selected) {
+  if not @filter.selectable(@month, @night()).any(index => index == @selected) {
     @select_nearest(@night_index)
   }
 }
@@ -319,7 +192,7 @@ pub fn App.move_nights(edit self, count: Int) {
 
 // Selects the neighboring pass, which may be in another night. Stays put if there's none.
 pub fn App.move_pass(edit self, direction: Direction) {
-  listed = @shown_flyovers(@night())
+  listed = @filter.selectable(@month, @night())
   position = listed.find_where(index => index == @selected)
   if position is some(at) and listed.get(at + direction.step) is some(neighbor) {
     return @select(@night_index, neighbor)
@@ -327,7 +200,7 @@ pub fn App.move_pass(edit self, direction: Direction) {
 
   var night_index = @night_index + direction.step
   while @month.nights.get(night_index) is some(night) {
-    others = @shown_flyovers(night)
+    others = @filter.selectable(@month, night)
     nearest = if direction is :later { others.first() } else { others.last() }
     if nearest is some(index) { return @select(night_index, index) }
     night_index += direction.step
@@ -345,7 +218,8 @@ fn App.select(edit self, night_index: Size, flyover: Size) {
 
 fn App.select_nearest(edit self, night_index: Size) {
   night = @month.nights[night_index]
-  nearest = @shown_flyovers(night).min_by(index => (@time_of(index, night) - @time_of_night).abs())
+  nearest = @filter.selectable(@month, night)
+    .min_by(index => (@time_of(index, night) - @time_of_night).abs())
   @night_index = night_index
   @selected = nearest
   @marked_change = 0

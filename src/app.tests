@@ -84,8 +84,8 @@ test "the selected pass is one that's shown, and is in view at every zoom" {
       is_seen = flyover.pass.stretches.any(
         part => part.sight == :visible and part.span.overlaps(night.span)
       )
-      (state.only_satellite else flyover.satellite) == flyover.satellite
-        and (is_seen or not state.is_visible_only)
+      (state.filter.only_satellite else flyover.satellite) == flyover.satellite
+        and (is_seen or not state.filter.is_visible_only)
     })
 
     expect (state.selected is none) == shown.is_empty()

@@ -26,7 +26,7 @@ pub type Arc {
   claim is_peak(@peak, @track, @span)
 
 // A far satellite can stay up for weeks, so a pass of more than a day is shown a night at a time.
-pub fn shown_span(pass: Pass, night: Night) -> Span {
+pub fn span_for_night(pass: Pass, night: Night) -> Span {
   if is_shown_whole(pass) { pass.span } else { pass.span.cut_to(night.span) }
 }
 
@@ -42,7 +42,7 @@ pub fn Arc.new(forecast: Month, night: Night, index: Size) -> Arc {
   pass = flyover.pass
   track = forecast.yard.track(flyover.satellite)
   is_whole = is_shown_whole(pass)
-  span = shown_span(pass, night)
+  span = span_for_night(pass, night)
   stretches = pass.stretches_in(span)
   moments = changes.during(pass).filter(change => is_whole or night.span.has(change.second))
   given = given_times(moments, stretches)

@@ -2,7 +2,9 @@
 import extra/tui { Frame, Style }
 import ./app { App }
 import ./clock { Span, hour, minute }
+import ./coloring
 import ./palette
+import ./rough_nights
 import ./row_mark { RowMark }
 import ./strip { Axis }
 import ./times
@@ -61,7 +63,9 @@ pub fn legend(state: App, width: Int, height: Int) -> Text? {
 pub fn rough_legend(state: App, width: Int, height: Int) -> Text? {
   layout = try lay_out(state, width, height)
   for index in layout.top..layout.top + layout.rows {
-    if state.has_rough_pass(index) { return "~: night with a rough pass" }
+    if rough_nights.has_rough_pass(state.month, state.filter, index) {
+      return "~: night with a rough pass"
+    }
   }
 
   none
@@ -75,7 +79,8 @@ pub fn draw(edit frame: Frame, state: App) {
     axis = state.axis(index, layout.columns)
     frame.put(layout.mark_left, row, mark.label(), palette.strong)
     draw_night(edit frame, layout.left, row, state, index, axis)
-    date = times.date_label(night.date) + if state.has_rough_pass(index) { "~" } else { " " }
+    date = times.date_label(night.date)
+      + if rough_nights.has_rough_pass(state.month, state.filter, index) { "~" } else { " " }
     if index == state.night_index {
       frame.put(0, row, "▸ {date}", Style { reverse: true })
       draw_ruler(edit frame, layout.left, state.month.yard, axis)
@@ -88,7 +93,7 @@ pub fn draw(edit frame: Frame, state: App) {
 
 fn draw_night(edit frame: Frame, left: Int, row: Int, state: App, night_index: Size, axis: Axis) {
   night = state.month.nights[night_index]
-  for column, sight in state.colors(night_index, axis) {
+  for column, sight in coloring.row(state.month, state.filter, night_index, axis) {
     cell = axis.cell(column)
 
     // Passes outside the night aren't shown, so that time mustn't look like an empty sky.

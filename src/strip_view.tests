@@ -51,14 +51,14 @@ const bar_order: List<(Sight, Char)> = [
 fn best_watched(state: App, passes: [Watched], cell: Span) -> (Sight, Char)? {
   var sights = Set<Sight>()
   for pass in passes {
-    if state.only_satellite is some(only) and only != pass.satellite { continue }
+    if state.filter.only_satellite is some(only) and only != pass.satellite { continue }
     for at, sight in pass.sights {
       if pass.changes[at] < cell.end and cell.start < pass.changes[at + 1] { _ = sights.add(sight) }
     }
   }
 
   best = try bar_order.last_where(((sight, _)) => sights.has(sight))
-  if state.is_visible_only and best.0 != :visible { none } else { best }
+  if state.filter.is_visible_only and best.0 != :visible { none } else { best }
 }
 
 // `watched` has the passes of each night. A row's night is known by the date that's drawn on it.

@@ -39,7 +39,8 @@ pub fn replay(edit state: App, typed: [Event], size: (Int, Int)) {
 }
 
 fn show_strip(edit state: App, selected: Arc?) {
-  subject = state.only_satellite.map(only => state.month.yard.satellites[only].name) else "Passes"
+  subject =
+    state.filter.only_satellite.map(only => state.month.yard.satellites[only].name) else "Passes"
   heading("{subject} over the yard")
   var rough_legend: Text? = none
   ui.with_size((columns, rows) => {
@@ -65,7 +66,7 @@ fn show_strip(edit state: App, selected: Arc?) {
     ui.label("")
   }
 
-  filter = if state.is_visible_only { "show all" } else { "visible only" }
+  filter = if state.filter.is_visible_only { "show all" } else { "visible only" }
   ui.label("↑↓ night  ←→ pass  +/- zoom  Enter arc  s satellite  v {filter}  q quit", palette.faint)
 
   if ui.is_pressed(:up) { state.move_nights(-1) }
@@ -131,7 +132,7 @@ fn separator_with(note: Text?, style: Style = palette.plain) {
 
 fn why_no_pass(state: App) -> Str {
   if state.night().sun_down is none { return "The Sun doesn't set on this date" }
-  if state.is_visible_only { "No pass is visible this night" } else { "No pass this night" }
+  if state.filter.is_visible_only { "No pass is visible this night" } else { "No pass this night" }
 }
 
 fn heading(title: Str) {
