@@ -1,10 +1,10 @@
-// What the user is looking at. This module knows nothing about the screen.
+// What the user has selected and chosen, and how her keys change that. This module knows nothing
+// about the screen.
 import ./arc { Arc }
-import ./clock { Span }
+import ./clock
 import ./filter { Filter }
 import ./month { Month, Night }
 import ./passes
-import ./strip { Axis }
 
 pub table Direction | step: Int {
   earlier           | -1
@@ -33,7 +33,7 @@ pub type App {
   pub marked_change: Size = 0,
 
   // The time of night that's kept while moving between nights, in seconds from a night's start.
-  time_of_night: Int,
+  pub readonly time_of_night: Int,
 }
   // Nothing that the user does changes a pass.
   claim every method { identical(@month, old @month) }
@@ -65,79 +65,6 @@ pub fn App.arc(self) -> Arc? {
   }
 
   Arc(@month, @night(), try @selected)
-}
-
-// Returns the columns of a night's row. Zooming in centers them on the selected pass, or on the
-// best of it to watch if it doesn't fit.
-pub fn App.axis(self, night_index: Size, columns: Size) -> Axis {
-  require night_index < @month.nights.size, columns >= 1
-
-  // Zoomed out, the row has all of its night.
-  claim result.columns == columns
-  claim if @zoom is :whole_night and @month.nights[night_index].sun_down is some(hours) {
-    result.cell(0).start <= hours.start and hours.end <= result.cell(columns - 1).end
-  }
-
-  // If the selected pass can be seen in its night, some of that is in view at any zoom.
-  claim if night_index == @night_index
-      and @selected is some(index)
-      and @night().sun_down is some(hours)
-      and any second in hours.start..hours.end { @is_seen_at(index, second) } {
-    any second in hours.start..hours.end {
-      @is_seen_at(index, second) and result.start <= second < result.start + columns * result.step
-    }
-  }
-
-  Axis.covering(@shown_span(@month.nights[night_index]), columns)
-}
-
-spec fn App.is_seen_at(self, index: Size, second: Int) -> Bool {
-  flyover = @month.flyovers[index]
-  flyover.pass.span.has(second) and @month.yard.track(flyover.satellite).can_be_seen(second)
-}
-
-fn App.shown_span(self, night: Night) -> Span {
-  whole = @month.night_hours().shifted(night.span.start)
-  seconds = @zoom.seconds else return whole
-  reach = min(seconds, whole.size()) / 2
-  center = if @selected is some(index) { @center_of(index, 2 * reach) } else { @time_of_night }
-  Span { start: center - reach, end: center + reach }.shifted(night.span.start)
-}
-
-// Returns where a view of `width` seconds is centered, in seconds from the selected night's start.
-fn App.center_of(self, flyover: Size, width: Int) -> Int {
-  proved require flyover < @month.flyovers.size
-
-  claim if @night().sun_down is some(hours)
-      and width >= 2
-      and width % 2 == 0
-      and any second in hours.start..hours.end { @is_seen_at(flyover, second) } {
-    any second in hours.start..hours.end {
-      @is_seen_at(flyover, second)
-        and -width / 2 <= second - @night().span.start - result < width / 2
-    }
-  }
-
-  (pass, night) = (@month.flyovers[flyover].pass, @night())
-  if pass.span.size() > width
-      and night.sun_down is some(hours)
-      and pass.longest_visible(hours) is some(part) {
-    prove @is_seen_at(flyover, part.middle())
-    return part.middle() - night.span.start
-  }
-
-  @time_of(flyover, night)
-}
-
-// Returns a span that holds every row, whatever is selected and at any zoom. A view that's centered
-// on an end of the night reaches past it by half its width, and by a little for whole columns.
-pub fn App.reach(self) -> Span {
-  hours = @month.night_hours()
-  margin = Zoom.all.filter_map(zoom => zoom.seconds).max() else panic("some zooms have a width")
-  Span {
-    start: @month.nights[0].span.start + hours.start - margin,
-    end: @month.nights[month.night_count - 1].span.start + hours.end + margin,
-  }
 }
 
 pub fn App.toggle_visible_only(edit self) {
@@ -207,26 +134,23 @@ pub fn App.move_pass(edit self, direction: Direction) {
   }
 }
 
-fn App.select(edit self, night_index: Size, flyover: Size) {
-  proved require night_index < @month.nights.size, @month.nights[night_index].flyovers.has(flyover)
+fn App.select(edit self, night_index: Size, flyover_index: Size) {
+  proved require night_index < @month.nights.size
+  proved require @month.nights[night_index].flyovers.has(flyover_index)
 
   @night_index = night_index
-  @selected = flyover
+  @selected = flyover_index
   @marked_change = 0
-  @time_of_night = @time_of(flyover, @night())
+  @time_of_night = @night().middle_of(@month.flyovers[flyover_index].pass)
 }
 
 fn App.select_nearest(edit self, night_index: Size) {
   night = @month.nights[night_index]
-  nearest = @filter.selectable(@month, night)
-    .min_by(index => (@time_of(index, night) - @time_of_night).abs())
+  nearest = @filter.selectable(@month, night).min_by(index => {
+    (night.middle_of(@month.flyovers[index].pass) - @time_of_night).abs()
+  })
+
   @night_index = night_index
   @selected = nearest
   @marked_change = 0
-}
-
-// Returns the middle of a pass's time in `night`, in seconds from that night's start.
-fn App.time_of(self, flyover: Size, night: Night) -> Int {
-  hours = night.sun_down else panic("a night with a pass has a sunset")
-  @month.flyovers[flyover].pass.span.cut_to(hours).middle() - night.span.start
 }

@@ -2,7 +2,7 @@
 import time { Date }
 import ./calendar { FirstNight }
 import ./clock { Span }
-import ./passes
+import ./passes { Pass }
 import ./search { Flyover }
 import ./yard { Yard }
 
@@ -102,6 +102,12 @@ pub proof fn nights_have_every_sight(forecast: Month, night_index: Size) {
     // This takes induction.
     passes.stretches_fill(flyover.pass, flyover.pass.stretches.size)
   }
+}
+
+// Returns the middle of a pass's time in the night's hours, in seconds from the night's start.
+pub fn Night.middle_of(self, pass: Pass) -> Int {
+  hours = @sun_down else panic("a night with a pass has a sunset")
+  pass.span.cut_to(hours).middle() - @span.start
 }
 
 // Returns the month's earliest sunset and latest sunrise, in seconds from the start of a night.

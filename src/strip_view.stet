@@ -8,6 +8,7 @@ import ./rough_nights
 import ./row_mark { RowMark }
 import ./strip { Axis }
 import ./times
+import ./viewport
 import ./yard { Yard }
 import ./zones
 
@@ -36,7 +37,7 @@ data Layout { mark_left: Int, left: Int, columns: Size, top: Size, rows: Size }
 fn lay_out(state: App, width: Int, height: Int) -> Layout? {
   // The room for marks is the same all month, so that the strip doesn't shift as they come and go.
   mark_left = date_width + if state.month.yard.follows_any() { 1 } else { 0 }
-  left = mark_left + row_mark.width(state.month.yard.zone, state.reach())
+  left = mark_left + row_mark.width(state.month.yard.zone, viewport.reach(state.month))
   if width <= left or height <= ruler_height { return none }
 
   // The selected night stays in the middle, except near the ends of the month.
@@ -48,7 +49,7 @@ fn lay_out(state: App, width: Int, height: Int) -> Layout? {
 
 // Returns the mark of each row, from the top down.
 fn row_marks(state: App, layout: Layout) -> List<RowMark> {
-  ruler = state.axis(state.night_index, layout.columns).span()
+  ruler = viewport.axis(state, state.night_index, layout.columns).span()
   List.filled_by(layout.rows, row => {
     row_mark.find(state.month.yard.zone, ruler, layout.top + row - state.night_index)
   })
@@ -76,7 +77,7 @@ pub fn draw(edit frame: Frame, state: App) {
   for position, mark in row_marks(state, layout) {
     (index, row) = (layout.top + position, ruler_height + position)
     night = state.month.nights[index]
-    axis = state.axis(index, layout.columns)
+    axis = viewport.axis(state, index, layout.columns)
     frame.put(layout.mark_left, row, mark.label(), palette.strong)
     draw_night(edit frame, layout.left, row, state, index, axis)
     date = times.date_label(night.date)

@@ -29,7 +29,7 @@ test "at every zoom, a column is drawn as visible exactly if one of its seconds 
     var frame = Frame.new((80, 3))
     draw(edit frame, state)
     bars = frame.text().lines()[ruler_height].pad_end(80).char_list()
-    axis = state.axis(state.night_index, 80 - date_width)
+    axis = viewport.axis(state, state.night_index, 80 - date_width)
     expect bars.has('▇')
     for column, bar in bars[date_width..] {
       expect (bar == '▇') == is_any_visible(state.month.yard, axis.cell(column))
@@ -67,7 +67,7 @@ fn check_rows(state: App, watched: [List<Watched>], size: (Int, Int)) {
   draw(edit frame, state)
   left = left_edge(frame)
   (nights, lines, runs) = (state.month.nights, frame.text().lines(), frame.runs())
-  ruler = state.axis(state.night_index, size.0 - left)
+  ruler = viewport.axis(state, state.night_index, size.0 - left)
   top = nights.find_where(night => lines[ruler_height].contains(times.date_label(night.date)))
     else panic("no date")
   expect top <= state.night_index < top + size.1 - ruler_height
@@ -160,7 +160,7 @@ test "each mark on the ruler is whole and is in the column of its time, even as 
     for width in 60..200 {
       var frame = Frame.new((width, 3))
       draw(edit frame, state)
-      axis = state.axis(0, width - left_edge(frame))
+      axis = viewport.axis(state, 0, width - left_edge(frame))
       ruler = frame.text().lines()[0].pad_end(width).char_list()[left_edge(frame)..]
       expect ruler.count(letter => letter == '▏') >= 2
       for column, letter in ruler {
@@ -191,7 +191,7 @@ fn on_clock(home: Yard, second: Int) -> Int {
 // Compares each row's clock with the ruler's, at both ends of every column. Returns the marks.
 fn check_marks(state: App, frame: Frame) -> List<Text> {
   (home, left) = (state.month.yard, left_edge(frame))
-  ruler = state.axis(state.night_index, frame.columns - left)
+  ruler = viewport.axis(state, state.night_index, frame.columns - left)
   lines = frame.text().lines()
   List.filled_by(31, index => {
     letters = lines[ruler_height + index].pad_end(left).char_list()
@@ -315,7 +315,7 @@ fn check_ruler(state: App, width: Int) {
   var frame = Frame.new((width, 3))
   draw(edit frame, state)
   (home, labels) = (state.month.yard, read_ruler(frame))
-  axis = state.axis(state.night_index, width - left_edge(frame))
+  axis = viewport.axis(state, state.night_index, width - left_edge(frame))
   for column in 0..axis.columns {
     (from, time) = labels.last_where(label => label.0 <= column) else labels[0]
     read = time + (column - from) * axis.step

@@ -10,6 +10,7 @@ import ./helpers/samples {
 }
 import ./helpers/values { at, look_different }
 import ./helpers/watcher { watch }
+import ./viewport
 
 const up = "\x1b[A"
 const down = "\x1b[B"
@@ -145,9 +146,9 @@ test "zooming in on a long pass keeps the part that can be seen" {
 
   // The hour holds the whole pass, and the 20 minutes don't.
   for _ in 0..2 { state.zoom_in() }
-  expect state.axis(0, 60).span().middle() == at("2027-01-10T23:50:27-07:00")
+  expect viewport.axis(state, 0, 60).span().middle() == at("2027-01-10T23:50:27-07:00")
   state.zoom_in()
-  expect state.axis(0, 60).span().middle() == at("2027-01-10T23:35:40-07:00")
+  expect viewport.axis(state, 0, 60).span().middle() == at("2027-01-10T23:35:40-07:00")
   expect screen(state, "v").lines()[3].trim_prefix("▸ Sun 10 Jan").trim() == "▇".repeat(9)
 }
 
