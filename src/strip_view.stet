@@ -1,33 +1,18 @@
 // Draws the month as a strip, with a row for each night and time running from left to right.
 import extra/tui { Frame, Style }
 import ./app { App }
-import ./clock { Span, hour, minute }
+import ./clock { Span }
 import ./coloring
 import ./palette
 import ./rough_nights
 import ./row_mark { RowMark }
+import ./ruler
 import ./strip { Axis }
 import ./times
 import ./viewport
-import ./yard { Yard }
-import ./zones
 
 const date_width = 13
-const label_width = 6
-const mark_width = 7
 const ruler_height = 2
-
-// The seconds between the ruler's marks.
-const mark_gaps = [
-  minute,
-  2 * minute,
-  5 * minute,
-  10 * minute,
-  30 * minute,
-  hour,
-  2 * hour,
-  3 * hour,
-]
 
 // The strip has `columns` columns from `left` on, and a row for each of `rows` nights from `top`
 // on. Clock marks start at `mark_left`.
@@ -49,9 +34,9 @@ fn lay_out(state: App, width: Int, height: Int) -> Layout? {
 
 // Returns the mark of each row, from the top down.
 fn row_marks(state: App, layout: Layout) -> List<RowMark> {
-  ruler = viewport.axis(state, state.night_index, layout.columns).span()
+  on_ruler = viewport.axis(state, state.night_index, layout.columns).span()
   List.filled_by(layout.rows, row => {
-    row_mark.find(state.month.yard.zone, ruler, layout.top + row - state.night_index)
+    row_mark.find(state.month.yard.zone, on_ruler, layout.top + row - state.night_index)
   })
 }
 
@@ -84,7 +69,7 @@ pub fn draw(edit frame: Frame, state: App) {
       + if rough_nights.has_rough_pass(state.month, state.filter, index) { "~" } else { " " }
     if index == state.night_index {
       frame.put(0, row, "▸ {date}", Style { reverse: true })
-      draw_ruler(edit frame, layout.left, state.month.yard, axis)
+      ruler.draw(edit frame, layout.left, state.month.yard, axis)
       draw_pointer(edit frame, layout.left, state, axis)
     } else {
       frame.put(2, row, date, palette.plain)
@@ -121,38 +106,4 @@ fn draw_pointer(edit frame: Frame, left: Int, state: App, axis: Axis) {
   for column in 0..axis.columns {
     if has_selection(state, axis.cell(column)) { frame.put(left + column, 1, "▾", palette.strong) }
   }
-}
-
-fn draw_ruler(edit frame: Frame, left: Int, home: Yard, axis: Axis) {
-  gap = mark_gaps.first_where(seconds => seconds / axis.step >= mark_width) else (6 * hour)
-
-  // A clock change has the first choice of room, since counting on past it gives wrong times.
-  changes = zones.changes_during(home.zone, axis.span())
-  var taken = changes.map(change => label_change(edit frame, left, home, axis, change))
-  for column in 0..=axis.columns - label_width {
-    cell = axis.cell(column)
-    on_clock = cell.start + zones.offset_at(home.zone, cell.start)
-    mark = cell.start + (-on_clock).floor_mod(gap)
-    room = Span { start: column, end: column + label_width }
-    if cell.has(mark) and not taken.any(other => other.overlaps(room)) {
-      frame.put(left + column, 0, home.format("▏%H:%M", mark), palette.faint)
-      taken.push(room)
-    }
-  }
-
-  // Counting back past it does too, so the columns before it need a label of their own.
-  if not changes.is_empty() and taken.all(room => room.start >= taken[0].start) {
-    label = home.format("%H:%M:%S▕", axis.start)
-    frame.put(left - label.char_count(), 0, label, palette.faint)
-  }
-}
-
-// Returns the columns that the label takes. At the end of the ruler, it goes before its line.
-fn label_change(edit frame: Frame, left: Int, home: Yard, axis: Axis, change: Int) -> Span {
-  column = axis.column_of(change)
-  fits = column + label_width <= axis.columns
-  label = home.format(if fits { "▏%H:%M" } else { " %H:%M▕" }, change)
-  start = if fits { column } else { column - label.char_count() }
-  frame.put(left + start, 0, label, palette.faint)
-  Span { start, end: start + label.char_count() }
 }

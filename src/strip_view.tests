@@ -1,8 +1,10 @@
 import random
+import ./clock { hour, minute }
 import ./helpers/samples { backyard_file, month_of, moved }
 import ./helpers/time_reader { read_amount }
 import ./helpers/watcher { Watched, watch }
 import ./sky { Sight }
+import ./yard { Yard }
 
 // The spec's rule, asked of every second, with no search for passes and no list of them.
 fn is_any_visible(home: Yard, cell: Span) -> Bool {
@@ -154,7 +156,7 @@ test "no two sights have the same color" {
   )
 }
 
-test "each mark on the ruler is whole and is in the column of its time, even as the clocks change" {
+test "each label on the ruler is whole and is in the column of its time, even as the clocks change" {
   var state = App(month_of(backyard_file, each("2027-01-06", "2027-03-13", "2027-11-06")))
   for _ in app.Zoom.all {
     for width in 60..200 {
