@@ -6,6 +6,12 @@ import ./helpers/watcher { Watched, watch }
 import ./sky { Sight }
 import ./yard { Yard }
 
+fn drawn(state: App, size: (Int, Int)) -> Frame {
+  var frame = Frame.new(size)
+  draw(edit frame, state, lay_out(state, size.0, size.1) else panic("the strip fits"))
+  frame
+}
+
 // The spec's rule, asked of every second, with no search for passes and no list of them.
 fn is_any_visible(home: Yard, cell: Span) -> Bool {
   for satellite in 0..home.satellites.size {
@@ -28,8 +34,7 @@ test "at every zoom, a column is drawn as visible exactly if one of its seconds 
   if each(true, false) { state.toggle_visible_only() }
 
   for _ in app.Zoom.all {
-    var frame = Frame.new((80, 3))
-    draw(edit frame, state)
+    frame = drawn(state, (80, 3))
     bars = frame.text().lines()[ruler_height].pad_end(80).char_list()
     axis = viewport.axis(state, state.night_index, 80 - date_width)
     expect bars.has('▇')
@@ -65,8 +70,7 @@ fn best_watched(state: App, passes: [Watched], cell: Span) -> (Sight, Char)? {
 
 // `watched` has the passes of each night. A row's night is known by the date that's drawn on it.
 fn check_rows(state: App, watched: [List<Watched>], size: (Int, Int)) {
-  var frame = Frame.new(size)
-  draw(edit frame, state)
+  frame = drawn(state, size)
   left = left_edge(frame)
   (nights, lines, runs) = (state.month.nights, frame.text().lines(), frame.runs())
   ruler = viewport.axis(state, state.night_index, size.0 - left)
@@ -138,8 +142,7 @@ test "every row is drawn as watching each second finds it, whatever the zoom, sc
 
 test "a row's background darkens through twilight to the night, and lightens again" {
   state = App(month_of(backyard_file, "2027-01-06"))
-  var frame = Frame.new((160, 33))
-  draw(edit frame, state)
+  frame = drawn(state, (160, 33))
 
   // The last night is the shortest, so its row has daytime at both ends.
   cells = frame.runs()[ruler_height + 30]
@@ -160,8 +163,7 @@ test "each label on the ruler is whole and is in the column of its time, even as
   var state = App(month_of(backyard_file, each("2027-01-06", "2027-03-13", "2027-11-06")))
   for _ in app.Zoom.all {
     for width in 60..200 {
-      var frame = Frame.new((width, 3))
-      draw(edit frame, state)
+      frame = drawn(state, (width, 3))
       axis = viewport.axis(state, 0, width - left_edge(frame))
       ruler = frame.text().lines()[0].pad_end(width).char_list()[left_edge(frame)..]
       expect ruler.count(letter => letter == '▏') >= 2
@@ -235,8 +237,7 @@ test "a row's clock times are the ruler's plus its mark, or else it has a *, and
   for step in 0..24 {
     for _ in app.Zoom.all { state.zoom_out() }
     for _ in app.Zoom.all {
-      var frame = Frame.new(([80, 41, 157][step % 3], 33))
-      draw(edit frame, state)
+      frame = drawn(state, ([80, 41, 157][step % 3], 33))
       marks.extend(check_marks(state, frame))
       _ = edges.add(left_edge(frame))
       state.zoom_in()
@@ -258,9 +259,8 @@ test "a month with no clock change leaves no room for marks" {
     (moved("-13.8 -171.8", "Pacific/Apia"), "2011-12-20"),     // Only the date does.
   )
   state = App(month_of(file, first))
-  var frame = Frame.new((80, 33))
-  draw(edit frame, state)
-  expect left_edge(frame) == 13 and legend(state, 80, 33) is none
+  frame = drawn(state, (80, 33))
+  expect left_edge(frame) == 13 and lay_out(state, 80, 33)?.mark_legend() is none
 }
 
 // Returns the column and the time of day of each of the ruler's labels. One that's written before
@@ -314,8 +314,7 @@ test "counting from the ruler's last label gives each column's time, wherever th
 }
 
 fn check_ruler(state: App, width: Int) {
-  var frame = Frame.new((width, 3))
-  draw(edit frame, state)
+  frame = drawn(state, (width, 3))
   (home, labels) = (state.month.yard, read_ruler(frame))
   axis = viewport.axis(state, state.night_index, width - left_edge(frame))
   for column in 0..axis.columns {

@@ -18,6 +18,9 @@ const max_change_rows = 8
 // A pass can have any number of visible parts, which mustn't crowd out the strip or the arc.
 const max_visibility_rows = 3
 
+const separator_height = 1
+const warning_height = 1
+
 pub fn show(edit state: App) {
   selected = state.arc()
   if state.is_arc_open and selected is some(pass) {
@@ -42,23 +45,7 @@ fn show_strip(edit state: App, selected: Arc?) {
   subject =
     state.filter.only_satellite.map(only => state.month.yard.satellites[only].name) else "Passes"
   heading("{subject} over the yard")
-  var rough_legend: Text? = none
-  ui.with_size((columns, rows) => {
-    ui.canvas((edit frame) => strip_view.draw(edit frame, state))
-    separator_with(strip_view.legend(state, columns, rows - 1))
-    rough_legend = strip_view.rough_legend(state, columns, rows - 1)
-  })
-
-  // The warning comes before the times, so that a short screen drops them first. Its line is always
-  // there, so that the nights don't jump as it comes and goes.
-  if state.month.yard.follows_any() {
-    warning = if selected is some(pass) { summary.warning(pass) } else { none }
-    ui.row(gap: 2, () => {
-      ui.label(warning else "", palette.warning)
-      ui.label(rough_legend else "", align: :right, width: :fill)
-    })
-  }
-
+  show_nights(state, selected)
   if selected is some(pass) {
     show_summary(pass, state.month.yard)
   } else {
@@ -80,6 +67,36 @@ fn show_strip(edit state: App, selected: Arc?) {
   if ui.is_pressed(:enter) { state.open_arc() }
   if ui.is_pressed(:char('s')) { state.cycle_satellites() }
   if ui.is_pressed(:char('v')) { state.toggle_visible_only() }
+}
+
+// Shows the strip, and under it the rows that explain what's on it.
+fn show_nights(state: App, selected: Arc?) {
+  // The warning's row is always there, so that the nights don't jump as it comes and goes.
+  has_warning_row = state.month.yard.follows_any()
+  rows_below = separator_height + if has_warning_row { warning_height } else { 0 }
+
+  // A short screen has to drop a pass's times before its warning. So :auto holds on to the rows
+  // that are needed in here, and the inner `with_size`, which needs none, lets the rest give way.
+  ui.with_size(height: :auto, (columns, rows) => {
+    layout = strip_view.lay_out(state, columns, rows - rows_below)
+    ui.with_size((_, _) => {
+      ui.canvas((edit frame) => {
+        if layout is some(fitted) { strip_view.draw(edit frame, state, fitted) }
+      })
+
+      separator_with(layout?.mark_legend())
+    })
+
+    if has_warning_row { show_warning(selected, layout?.rough_legend()) }
+  })
+}
+
+fn show_warning(selected: Arc?, rough_legend: Text?) {
+  warning = if selected is some(pass) { summary.warning(pass) } else { none }
+  ui.row(gap: 2, () => {
+    ui.label(warning else "", palette.warning)
+    ui.label(rough_legend else "", align: :right, width: :fill)
+  })
 }
 
 fn show_arc(edit state: App, pass: Arc) {
