@@ -1,9 +1,8 @@
 import random
 import ./clock { Span }
-import ./helpers/samples { backyard_file, month_of, moved }
+import ./helpers/samples { month_of, moved }
+import ./helpers/screens { backyard }
 import ./viewport
-
-fn backyard() -> App { App(month_of(backyard_file, "2027-01-06")) }
 
 // Returns the passes that are selected in turn, by moving until the selection stays put.
 fn App.walk(edit self, direction: Direction) -> List<Size> {

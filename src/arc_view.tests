@@ -1,6 +1,8 @@
 import extra/tui { Color }
 import ./app { App }
 import ./helpers/samples { backyard_file, month_of }
+import ./helpers/screens { column_of, down, dusk, right, screen }
+import ./helpers/values { at }
 
 // Returns the color of each cell of the picture that has a part of the path.
 fn drawn_path(frame: Frame) -> Map<Cell, Color> {
@@ -57,4 +59,29 @@ test "the arc is drawn where the satellite flies, and each cell has the color of
   }
 
   expect sights.size == Sight.all.size
+}
+
+test "the arc is labeled and listed with the very seconds at which it appears and vanishes" {
+  state = dusk()
+  (home, track) = (state.month.yard, state.month.yard.track(0))
+  var first = at("2027-03-21T18:00:00Z")
+  while track.sight(first) != :visible { first += 1 }
+  var gone = first
+  while track.sight(gone) == :visible { gone += 1 }
+
+  (appears, vanishes) = (home.format("%H:%M:%S", first), home.format("%H:%M:%S", gone))
+  text = screen(state, each("\r", "++\r"), each((80, 24), (200, 60)))
+  expect text.contains("appears {appears}") and text.contains("vanishes {vanishes}")
+  expect text.contains(": {appears}–{vanishes}")
+  expect text.contains("{vanishes}  E   20°  vanishes behind the skyline")
+}
+
+test "the mark steps from west to east along the arc, and starts again for the next pass" {
+  state = dusk()
+  columns = List.filled_by(5, steps => column_of('◆', screen(state, "\r" + down.repeat(steps))))
+  scale =
+    screen(state, "\r").lines().first_where(line => line.contains(" SW ")) else panic("no compass")
+  (west, east) = (scale.cut_text(" W ").0.size + 1, scale.cut_text(" E ").0.size + 1)
+  expect columns == [west, west, east, east, east]
+  expect screen(state, "\r" + down + right) == screen(state, right + "\r")
 }

@@ -1,12 +1,11 @@
-import random
-import ./clock { hour, minute }
+import ./clock { hour }
 import ./helpers/samples { backyard_file, month_of, moved }
-import ./helpers/time_reader { read_amount }
+import ./helpers/screens { backyard, column_of, right, screen }
 import ./helpers/watcher { Watched, watch }
 import ./sky { Sight }
 import ./yard { Yard }
 
-fn drawn(state: App, size: (Int, Int)) -> Frame {
+pub fn drawn(state: App, size: (Int, Int)) -> Frame {
   var frame = Frame.new(size)
   draw(edit frame, state, lay_out(state, size.0, size.1) else panic("the strip fits"))
   frame
@@ -159,171 +158,17 @@ test "no two sights have the same color" {
   )
 }
 
-test "each label on the ruler is whole and is in the column of its time, even as the clocks change" {
-  var state = App(month_of(backyard_file, each("2027-01-06", "2027-03-13", "2027-11-06")))
-  for _ in app.Zoom.all {
-    for width in 60..200 {
-      frame = drawn(state, (width, 3))
-      axis = viewport.axis(state, 0, width - left_edge(frame))
-      ruler = frame.text().lines()[0].pad_end(width).char_list()[left_edge(frame)..]
-      expect ruler.count(letter => letter == '▏') >= 2
-      for column, letter in ruler {
-        if letter != '▏' { continue }
-        cell = axis.cell(column)
-        minutes = cell.start.ceil_div(minute)
-        times = List.filled_by(cell.end.ceil_div(minute) - minutes, at => {
-          state.month.yard.format("%H:%M", (minutes + at) * minute).char_list()
-        })
-
-        expect times.any(time => time == ruler[column + 1..column + 6])
-      }
-    }
-
-    state.zoom_in()
-  }
-}
-
 // Returns the column at which the strip begins, as the line under the ruler does.
-fn left_edge(frame: Frame) -> Int { frame.text().lines()[1].skip(0, " ") }
+pub fn left_edge(frame: Frame) -> Int { frame.text().lines()[1].skip(0, " ") }
 
-// Returns the time that the yard's clocks show, in seconds from midnight.
-fn on_clock(home: Yard, second: Int) -> Int {
-  shown = home.zone.to_local(Moment.from_seconds(second)).time
-  3600 * shown.hour + 60 * shown.minute + shown.second
+test "the pointer follows the selected pass" {
+  state = backyard()
+  expect column_of('▾', screen(state, right.repeat(4))) > column_of('▾', screen(state, ""))
+  expect screen(state, right + screens.left) == screen(state, "")
 }
 
-// Compares each row's clock with the ruler's, at both ends of every column. Returns the marks.
-fn check_marks(state: App, frame: Frame) -> List<Text> {
-  (home, left) = (state.month.yard, left_edge(frame))
-  ruler = viewport.axis(state, state.night_index, frame.columns - left)
-  lines = frame.text().lines()
-  List.filled_by(31, index => {
-    letters = lines[ruler_height + index].pad_end(left).char_list()
-    mark: Text = letters[date_width..left].map(letter => "{letter}").join("").trim()
-    var amounts = Set<Int>()
-    for column in 0..ruler.columns {
-      for second in [ruler.cell(column).start, ruler.cell(column).end - 1] {
-        in_row = on_clock(home, second + (index - state.night_index) * 86_400)
-        _ = amounts.add((in_row - on_clock(home, second)).floor_mod(86_400))
-      }
-    }
-
-    if mark == "*" {
-      expect amounts.size > 1
-    } else {
-      expect amounts.keys() == [read_amount(mark).floor_mod(86_400)]
-    }
-
-    mark
-  })
-}
-
-test "a row's clock times are the ruler's plus its mark, or else it has a *, and nothing shifts" {
-  set_time_limit(120s)
-  (place, zone_name, first) = each(
-    ("40 -105", "America/Denver", "2027-03-01"),
-    ("40 -105", "America/Denver", "2027-11-06"),  // They change in the first night.
-    ("51.5 0", "Europe/London", "2027-10-01"),    // They change in the last but one.
-    ("-31.55 159.08", "Australia/Lord_Howe", "2027-03-20"),
-    ("-72 2.5", "Antarctica/Troll", "2027-03-10"),     // They change by two hours.
-    ("30 31", "Africa/Cairo", "2010-09-05"),           // They change twice.
-    ("55.8 37.6", "Europe/Moscow", "2014-10-10"),      // The zone keeps its name.
-    ("6.3 -10.8", "Africa/Monrovia", "1971-12-25"),    // They change by 44m 30s.
-    ("8.7 167.7", "Pacific/Kwajalein", "1969-09-20"),  // They go back by 23 hours.
-    ("85 160", "Europe/London", "2027-10-31"),         // They change just before a polar night.
-  )
-  var state = App(month_of(moved(place, zone_name), first)), rng = random.new(1)
-  var edges = Set<Int>(), marks = Set<Text>()
-  for step in 0..24 {
-    for _ in app.Zoom.all { state.zoom_out() }
-    for _ in app.Zoom.all {
-      frame = drawn(state, ([80, 41, 157][step % 3], 33))
-      marks.extend(check_marks(state, frame))
-      _ = edges.add(left_edge(frame))
-      state.zoom_in()
-    }
-
-    for _ in 0..rng.below(12) { state.move_pass(:later) }
-    state.move_nights(rng.below(31) - 15)
-  }
-
-  expect edges.size == 1 and marks.size > 1
-}
-
-test "a month with no clock change leaves no room for marks" {
-  (file, first) = each(
-    (backyard_file, "2027-01-06"),
-    (backyard_file, "2027-02-10"),                             // It ends on the night before one.
-    (backyard_file, "2027-03-14"),                             // It starts on the night after one.
-    (moved("60.7 -135", "America/Whitehorse"), "2020-10-20"),  // Only the zone's name changes.
-    (moved("-13.8 -171.8", "Pacific/Apia"), "2011-12-20"),     // Only the date does.
-  )
-  state = App(month_of(file, first))
-  frame = drawn(state, (80, 33))
-  expect left_edge(frame) == 13 and lay_out(state, 80, 33)?.mark_legend() is none
-}
-
-// Returns the column and the time of day of each of the ruler's labels. One that's written before
-// its line has that line at the right of a column.
-fn read_ruler(frame: Frame) -> List<(Int, Int)> {
-  letters = frame.text().lines()[0].char_list()
-  var labels = List<(Int, Int)>()
-  for at, letter in letters {
-    (column, written) = match letter {
-      '▏' => (at, letters[at + 1..at + 6])
-      '▕' => (
-        at + 1,
-        letters[(letters[..at].find_last_where(other => other == ' ') else -1) + 1..at],
-      )
-      else => continue
-    }
-
-    parts = written
-      .map(other => "{other}")
-      .join("")
-      .split(':')
-      .map(part => part.to_int() else panic("it's cut"))
-    labels.push(
-      (column - left_edge(frame), 3600 * parts[0] + 60 * parts[1] + (parts.get(2) else 0))
-    )
-  }
-
-  labels
-}
-
-test "counting from the ruler's last label gives each column's time, wherever the clocks change" {
-  set_time_limit(120s)
-  (zone_name, first) = each(
-    ("Europe/London", "2027-03-27"),
-    ("Europe/London", "2027-10-30"),
-    ("Australia/Lord_Howe", "2027-10-02"),
-  )
-
-  // Moving the yard, the selection and the zoom moves the change along the ruler, and off each end.
-  place = if zone_name == "Europe/London" { "51.5 {each(-100, -75, 0, 75)}" } else { "-31 159" }
-  var state = App(month_of(moved(place, zone_name), first))
-  while state.night_index == 0 {
-    for _ in app.Zoom.all { state.zoom_out() }
-    for _ in app.Zoom.all {
-      for width in [45, 60, 80, 81, 121, 200] { check_ruler(state, width) }
-      state.zoom_in()
-    }
-
-    state.move_pass(:later)
-  }
-}
-
-fn check_ruler(state: App, width: Int) {
-  frame = drawn(state, (width, 3))
-  (home, labels) = (state.month.yard, read_ruler(frame))
-  axis = viewport.axis(state, state.night_index, width - left_edge(frame))
-  for column in 0..axis.columns {
-    (from, time) = labels.last_where(label => label.0 <= column) else labels[0]
-    read = time + (column - from) * axis.step
-
-    // It has to be right to a column, for the second at one end or the other.
-    expect [axis.cell(column).start, axis.cell(column).end - 1].any(second => {
-      (read - on_clock(home, second) + axis.step).floor_mod(86_400) <= 2 * axis.step
-    })
-  }
+test "a night of midnight sun is hatched from end to end" {
+  state = App(month_of(moved("78.2 15.6", "Europe/Oslo"), "2027-06-01"))
+  expect screen(state, right).contains("▸ Tue  1 Jun {"░".repeat(67)}")
+  expect screen(state, "").contains("The Sun doesn't set on this date")
 }

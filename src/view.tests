@@ -1,155 +1,26 @@
-// A Session runs the view with no terminal.
 import colors { ColorSupport }
 import random
 import time
 import ./clock { Span, day, hour }
 import ./compass
 import ./helpers/samples {
-  backyard_file, edited_set, followed_file, high_file, midnight_file, month_of, moved, parked_file,
-  sets_file,
+  backyard_file, edited_set, far_file, followed_file, london_file, midnight_file, month_of, moved,
+  parked_file, sets_file,
 }
-import ./helpers/values { at, look_different }
+import ./helpers/screens {
+  backyard, down, dusk, end_key, frame_after, home_key, midnight, page_down, page_up, pass_after,
+  right, screen, up,
+}
+import ./helpers/values { look_different }
 import ./helpers/watcher { watch }
-import ./viewport
-
-const up = "\x1b[A"
-const down = "\x1b[B"
-const right = "\x1b[C"
-const left = "\x1b[D"
-const end = "\x1b[F"
-const home_key = "\x1b[H"
-const page_up = "\x1b[5~"
-const page_down = "\x1b[6~"
-
-fn backyard() -> App { App(month_of(backyard_file, "2027-01-06")) }
-
-// Returns the text on the screen after these keys are typed.
-fn screen(take state: App, keys: Str, size: (Int, Int) = (80, 24)) -> Text {
-  frame_after(state, keys, size).text()
-}
-
-fn frame_after(take state: App, keys: Str, size: (Int, Int)) -> tui.Frame {
-  var session = ui.Session.new(size)
-  session.send_keys(keys, uses_alt: false)
-  session.render((edit provider) => with ui.View = edit provider { show(edit state) })
-}
 
 test "the strip scrolls through 31 nights, and stops at the ends" {
   state = backyard()
   expect screen(state, up).contains("▸ Wed  6 Jan") and not screen(state, "").contains("Feb")
   expect screen(state, page_down + down).contains("▸ Thu 14 Jan")
-  expect screen(state, end + down).contains("▸ Fri  5 Feb")
-  expect screen(state, end + page_up + up).contains("▸ Thu 28 Jan")
-  expect screen(state, end + home_key).contains("▸ Wed  6 Jan")
-}
-
-test "the ruler repeats an hour on the night when the clocks go back" {
-  state = App(month_of(backyard_file, "2027-11-06"))
-  expect screen(state, "", (160, 24)).count("▏01:00") == 2
-  expect screen(state, down, (160, 24)).count("▏01:00") == 1
-}
-
-const london_file = """
-  location 51.5 -0.1
-  zone Europe/London
-  skyline N 20
-  satellite High altitude=3000 inclination=70 node=0 phase=300 epoch=2027-10-31T00:00:00Z
-  """
-
-test "the ruler shows where the clocks go forward" {
-  ruler = screen(App(month_of(london_file, "2027-03-27")), "").lines()[1]
-  expect ruler.ends_with("▏22:00    ▏00:00▏02:00     ▏04:00")
-}
-
-// Returns what each row has between its date and its strip, on a screen that fits all 31.
-fn row_marks(take state: App, keys: Str) -> List<Text> {
-  screen(state, keys, (80, 38)).lines()[3..34].map(line => {
-    after_date = line.pad_end(80).char_list()[13..].map(letter => "{letter}").join("")
-    after_date[..after_date.skip(0, ascii_set("+-*0123456789hms"))]
-  })
-}
-
-fn rows_of(count: Size, mark: Text) -> List<Text> { List.filled(count, mark) }
-
-test "the rows on the other side of a clock change are marked with what to add to the ruler" {
-  state = App(month_of(backyard_file, "2027-03-01"))
-  expect row_marks(state, "") == rows_of(12, "") + rows_of(1, "*") + rows_of(18, "+1h")
-  expect row_marks(state, down.repeat(19)) == rows_of(12, "-1h") + rows_of(1, "*") + rows_of(18, "")
-  expect row_marks(state, down.repeat(12)) == rows_of(12, "*") + rows_of(1, "") + rows_of(18, "*")
-}
-
-test "only the part of a row that's on the screen decides its mark" {
-  state = App(month_of(backyard_file, "2027-03-01"))
-  var keys = "+++"
-  while not screen(state, keys).contains("ISS is up 18:27:11") and keys.size < 20 { keys += right }
-  expect screen(state, keys).contains("ISS is up 18:27:11")
-  expect row_marks(state, keys) == rows_of(13, "") + rows_of(18, "+1h")
-}
-
-test "a clock change of half an hour is marked in minutes" {
-  state = App(month_of(moved("-31.55 159.08", "Australia/Lord_Howe"), "2027-10-01"))
-  expect row_marks(state, "") == rows_of(1, "") + rows_of(1, "*") + rows_of(29, "+30m")
-}
-
-test "the screen says what a mark means, just while a row has it" {
-  var state = App(month_of(backyard_file, "2027-03-01"))
-  (size, zoom) = (each((80, 24), (80, 14)), each("", "+++"))
-  for _ in 0..month.night_count {
-    text = screen(state, zoom, size)
-    for mark in ["+1h", "-1h"] {
-      expect text.contains("Mar {mark}") == text.contains("\n{mark}: add to the ruler ")
-    }
-
-    expect text.contains("Mar *") == text.contains("*: off the ruler by an amount that changes ─")
-    expect text.count(" Mar") == size.1 - 7
-    state.move_nights(1)
-  }
-}
-
-test "the pointer follows the selected pass" {
-  state = backyard()
-  expect column_of('▾', screen(state, right.repeat(4))) > column_of('▾', screen(state, ""))
-  expect screen(state, right + left) == screen(state, "")
-}
-
-fn column_of(mark: Char, text: Str) -> Int {
-  text.lines().filter_map(line => line.char_list().find(mark)).first()
-    else panic("there's no {mark}")
-}
-
-test "a night of midnight sun is hatched from end to end" {
-  state = App(month_of(moved("78.2 15.6", "Europe/Oslo"), "2027-06-01"))
-  expect screen(state, right).contains("▸ Tue  1 Jun {"░".repeat(67)}")
-  expect screen(state, "").contains("The Sun doesn't set on this date")
-}
-
-// Selects the pass that's overhead at midnight.
-fn midnight() -> App {
-  var state = App(month_of(midnight_file, "2027-03-20"))
-  for _ in 0..3 { state.move_pass(:later) }
-  state
-}
-
-test "zooming in widens a pass, which runs unbroken through midnight" {
-  lines = screen(midnight(), "+++").lines()
-
-  // It's up for 739 seconds, of which 315 are above the fence, and a column is 18 seconds.
-  expect lines[3].trim_prefix("▸ Sat 20 Mar").trim()
-    == "▁".repeat(11) + "▃".repeat(19) + "▁".repeat(12)
-  expect lines[1].char_list()[46..52] == "▏00:00".char_list()
-}
-
-test "zooming in on a long pass keeps the part that can be seen" {
-  var state = pass_after("2027-01-10T23:00:00-07:00", high_file, "2027-01-10")
-  expect screen(state, "").contains("High is up 23:29:54–00:11:01 MST")
-  expect screen(state, "").contains("Visible for 2m 32s: 23:34:24–23:36:56")
-
-  // The hour holds the whole pass, and the 20 minutes don't.
-  for _ in 0..2 { state.zoom_in() }
-  expect viewport.axis(state, 0, 60).span().middle() == at("2027-01-10T23:50:27-07:00")
-  state.zoom_in()
-  expect viewport.axis(state, 0, 60).span().middle() == at("2027-01-10T23:35:40-07:00")
-  expect screen(state, "v").lines()[3].trim_prefix("▸ Sun 10 Jan").trim() == "▇".repeat(9)
+  expect screen(state, end_key + down).contains("▸ Fri  5 Feb")
+  expect screen(state, end_key + page_up + up).contains("▸ Thu 28 Jan")
+  expect screen(state, end_key + home_key).contains("▸ Wed  6 Jan")
 }
 
 test "zooming out undoes zooming in, and stops at the whole night" {
@@ -183,13 +54,6 @@ test "a pass during which the clocks go back has each time in its own zone" {
   state = App(month_of(file.replace("178.2883", "54.1"), "2027-10-30"))
   expect screen(state, right.repeat(3)).contains("Owl is up 00:12:51–00:25:11 BST,")
   expect screen(state, right.repeat(4)).contains("Owl is up 01:53:51 BST–01:06:11 GMT,")
-}
-
-// Selects the first pass that rises after `earliest`, in the night of `date`.
-fn pass_after(earliest: Str, file: Str, date: Str) -> App {
-  var state = App(month_of(file, date))
-  while state.arc() is some(pass) and pass.span.start < at(earliest) { state.move_pass(:later) }
-  state
 }
 
 fn repeated_hour(file: Str) -> App { pass_after("2027-10-31T00:00:00Z", file, "2027-10-30") }
@@ -232,13 +96,6 @@ test "visible times that outgrow their line keep their zones" {
   text = screen(repeated_hour(london_file.replace("N 20", poles)), each("", "\r"))
   expect text.contains(", 01:52:25 BST–01:55:06 BST,\n01:56:14 BST–01:05:37 GMT\n")
 }
-
-// A satellite as far away as the Moon, over London.
-const far_file = """
-  location 51.5 0
-  zone UTC
-  satellite Far altitude=384000 inclination=55 node=100 phase=40 epoch=2027-01-01T00:00:00Z
-  """
 
 test "a pass that's up at noon has its days named, so that last night's times aren't tonight's" {
   state = App(month_of(far_file, "2027-01-09"))
@@ -298,24 +155,6 @@ test "Enter or a last zoom opens the arc, and going back leaves the strip as it 
   expect screen(state, "+\r" + each("\r", "-", "\x1b")) == screen(state, "+")
 }
 
-// The night's first pass clears the fence in twilight, and the sky darkens just after its peak.
-fn dusk() -> App { App(month_of(midnight_file, "2027-03-21")) }
-
-test "the arc is labeled and listed with the very seconds at which it appears and vanishes" {
-  state = dusk()
-  (home, track) = (state.month.yard, state.month.yard.track(0))
-  var first = at("2027-03-21T18:00:00Z")
-  while track.sight(first) != :visible { first += 1 }
-  var gone = first
-  while track.sight(gone) == :visible { gone += 1 }
-
-  (appears, vanishes) = (home.format("%H:%M:%S", first), home.format("%H:%M:%S", gone))
-  text = screen(state, each("\r", "++\r"), each((80, 24), (200, 60)))
-  expect text.contains("appears {appears}") and text.contains("vanishes {vanishes}")
-  expect text.contains(": {appears}–{vanishes}")
-  expect text.contains("{vanishes}  E   20°  vanishes behind the skyline")
-}
-
 // Denver's clocks are seven hours behind UTC in winter.
 fn denver_time(second: Int) -> Text {
   local = second - 7 * 3600
@@ -366,16 +205,6 @@ test "each pass of a night is summed up and listed as watching every second find
     expect listed.join(" ") == times.first_items(max_change_rows).join(" ")
     state.move_pass(:later)
   }
-}
-
-test "the mark steps from west to east along the arc, and starts again for the next pass" {
-  state = dusk()
-  columns = List.filled_by(5, steps => column_of('◆', screen(state, "\r" + down.repeat(steps))))
-  scale =
-    screen(state, "\r").lines().first_where(line => line.contains(" SW ")) else panic("no compass")
-  (west, east) = (scale.cut_text(" W ").0.size + 1, scale.cut_text(" E ").0.size + 1)
-  expect columns == [west, west, east, east, east]
-  expect screen(state, "\r" + down + right) == screen(state, right + "\r")
 }
 
 test "s uncovers the passes under a satellite that's visible all night" {

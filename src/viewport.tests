@@ -1,4 +1,6 @@
 import ./helpers/samples { high_file, month_of, moved, parked_file }
+import ./helpers/screens { midnight, pass_after, screen }
+import ./helpers/values { at }
 
 // Returns the middle of the selected pass's longest run of visible seconds in its night.
 fn App.watched_middle(self, index: Size) -> Int? {
@@ -40,4 +42,26 @@ test "a view that's shorter than its pass is centered on the longest visible par
   }
 
   expect count_moved > 0
+}
+
+test "zooming in widens a pass, which runs unbroken through midnight" {
+  lines = screen(midnight(), "+++").lines()
+
+  // It's up for 739 seconds, of which 315 are above the fence, and a column is 18 seconds.
+  expect lines[3].trim_prefix("▸ Sat 20 Mar").trim()
+    == "▁".repeat(11) + "▃".repeat(19) + "▁".repeat(12)
+  expect lines[1].char_list()[46..52] == "▏00:00".char_list()
+}
+
+test "zooming in on a long pass keeps the part that can be seen" {
+  var state = pass_after("2027-01-10T23:00:00-07:00", high_file, "2027-01-10")
+  expect screen(state, "").contains("High is up 23:29:54–00:11:01 MST")
+  expect screen(state, "").contains("Visible for 2m 32s: 23:34:24–23:36:56")
+
+  // The hour holds the whole pass, and the 20 minutes don't.
+  for _ in 0..2 { state.zoom_in() }
+  expect axis(state, 0, 60).span().middle() == at("2027-01-10T23:50:27-07:00")
+  state.zoom_in()
+  expect axis(state, 0, 60).span().middle() == at("2027-01-10T23:35:40-07:00")
+  expect screen(state, "v").lines()[3].trim_prefix("▸ Sun 10 Jan").trim() == "▇".repeat(9)
 }

@@ -57,6 +57,21 @@ pub const parked_file = midnight_file.replace("altitude=500", "altitude=35788")
 pub const high_file = backyard_file.cut_text("satellite ISS").0
   + "satellite High altitude=3000 inclination=60 node=0 phase=0 epoch=2027-01-01T00:00:00Z"
 
+// A yard in London, under a satellite that's up as the clocks go back on 31 October 2027.
+pub const london_file = """
+  location 51.5 -0.1
+  zone Europe/London
+  skyline N 20
+  satellite High altitude=3000 inclination=70 node=0 phase=300 epoch=2027-10-31T00:00:00Z
+  """
+
+// A satellite as far away as the Moon, over London.
+pub const far_file = """
+  location 51.5 0
+  zone UTC
+  satellite Far altitude=384000 inclination=55 node=100 phase=40 epoch=2027-01-01T00:00:00Z
+  """
+
 // From passes of ten minutes to ones of several days.
 pub fn crowded_yard(place: Str, zone_name: Str) -> Text {
   var file = "location {place}\nzone {zone_name}\nskyline N 20\nskyline S 5\n"

@@ -81,3 +81,9 @@ pub fn read_amount(mark: Str) -> Int {
   expect mark.is_empty() or mark[0] is '+' | '-'
   if mark.starts_with("-") { -total } else { total }
 }
+
+// Returns the time that the yard's clocks show, in seconds from midnight.
+pub fn on_clock(home: Yard, second: Int) -> Int {
+  shown = home.zone.to_local(Moment.from_seconds(second)).time
+  3600 * shown.hour + 60 * shown.minute + shown.second
+}
