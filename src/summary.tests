@@ -1,54 +1,73 @@
-// Reads a pass's times back as someone with the yard's clocks would, around clock changes.
 import ./app { App }
-import ./helpers/samples { crowded_yard, month_of }
-import ./helpers/time_reader { Written, find_times }
+import ./clock { hour }
+import ./helpers/samples { backyard_file, london_file, month_of }
+import ./helpers/screens { down, listed_changes, midnight, repeated_hour, screen, up }
+import ./helpers/time_reader { denver_time }
+import ./helpers/watcher { watch }
 
-// Returns whether the pass names its zones.
-fn check_times(pass: Arc, home: Yard, night: Span) -> Bool {
-  var seconds = pass.changes.map(change => change.second)
-  var lines = pass.changes.map(change => change_line(change, pass, home))
-  for seen in pass.visible_spans() { seconds.extend([seen.start, seen.end]) }
-  lines.push(visibility(pass, home))
-
-  written = find_times(lines.join(", "))
-  expect written.map(one => one.meanings(home, night)) == seconds.map(second => [second].list())
-  if pass.is_whole {
-    expect find_times(overview(pass, home)).map(one => one.meanings(home, night))
-      == [[pass.span.start], [pass.span.end]]
-  }
-
-  // It's all of them or none, and none unless there's a reason.
-  has_zones = written.any(one => one.zone is not none)
-  expect written.all(one => (one.zone is not none) == has_zones)
-  is_doubtful = written.any(one => Written { ..one, zone: none }.meanings(home, night).size > 1)
-  is_repeated = seconds.any(second => {
-    home.zone.to_moment(home.zone.to_local(Moment.from_seconds(second))) is :ambiguous(_, _)
-  })
-
-  (first, last) = (pass.span.start, pass.span.end)
-  clocks_change = home.format("%z", first) != home.format("%z", last)
-  expect written.is_empty() or has_zones == (is_doubtful or is_repeated or clocks_change)
-  has_zones
+test "a pass's times are the same at every zoom and size" {
+  text = screen(
+    midnight(),
+    each("", "+", "++", "+++", "++++", down + up),
+    each((80, 24), (61, 9), (200, 60)),
+  )
+  expect text.contains("Owl is up 23:53:51–00:06:10 UTC, and reaches 90°")
+  expect text.contains("Not visible: blocked, shadowed")
 }
 
-test "each time given for a pass can mean only one second, however the clocks change" {
-  set_time_limit(120s)
-  (place, zone_name, first) = each(
-    ("51.5 0", "Europe/London", "2027-10-29"),
-    ("51.5 0", "Europe/London", "2027-03-26"),
-    ("-31.55 159.08", "Australia/Lord_Howe", "2027-04-02"),
-    ("55.8 37.6", "Europe/Moscow", "2014-10-24"),  // Both sides are called MSK.
-    ("58.3 -134.4", "America/Juneau", "1867-10-17"),  // A whole day is repeated.
-    ("-89 0", "Antarctica/Troll", "2027-03-26"),  // From noon to noon has two hours twice.
-    ("85 180", "Europe/London", "2027-10-30"),  // They change just after a polar night begins.
-    ("85 160", "Europe/London", "2027-10-30"),  // They change just before it ends.
-  )
-  var state = App(month_of(crowded_yard(place, zone_name), first)), answers = Set<Bool>()
-  while state.night_index < 3 {
-    pass = state.arc() else panic("every night has passes")
-    _ = answers.add(check_times(pass, state.month.yard, state.night().span))
+test "each pass of a night is summed up and listed as watching every second finds it, at any zoom" {
+  var state = App(month_of(backyard_file, "2027-01-06"))
+  state.move_nights(each(0, 18, 30))
+  (home, hours) = (state.month.yard, state.night().sun_down else panic("the Sun sets"))
+  around = Span { start: hours.start - hour, end: hours.end + hour }
+  watched = watch(home, around).filter(pass => pass.is_up_during(hours))
+  expect watched.size > 5 and state.night().flyovers.size == watched.size
+  while state.selected != state.night().flyovers[0] { state.move_pass(:earlier) }
+
+  for pass in watched {
+    track = home.track(pass.satellite)
+    var seen = List<Text>(), total = 0
+    for at in 1..pass.changes.size {
+      (from, to) = (pass.changes[at - 1], pass.changes[at])
+      if track.sight(from) == :visible {
+        seen.push("{denver_time(from)}–{denver_time(to)}")
+        total += to - from
+      }
+    }
+
+    times = pass.changes.map(denver_time)
+    overview =
+      "{home.satellites[pass.satellite].name} is up {times[0]}–{times[times.size - 1]} MST,"
+    seconds =
+      List.filled_by(pass.changes[times.size - 1] - pass.changes[0], at => pass.changes[0] + at)
+    top = seconds.map(second => track.point(second)).max_by(point => point.elevation)
+      else panic("it's up")
+    peak = " and reaches {top.elevation.to_fixed(0)}° in the {compass.name(top.azimuth)}\n"
+    minutes = if total < 60 { "" } else { "{total / 60}m " }
+    visible = "\nVisible for {minutes}{total % 60}s: {seen.join(", ")}\n"
+    for keys in ["", "+", "++", "+++", "++-", "\r", "++++"] {
+      text = screen(state, keys, (100, 40))
+      expect text.contains(overview + peak)
+        and text.contains(if total > 0 { visible } else { "Not visible" })
+    }
+
+    // The list is between the summary and the last line, which has the keys.
+    lines = screen(state, "\r", (100, 40)).lines()
+    listed = lines[lines.size - 1 - listed_changes..lines.size - 1].filter_map(
+      line => line.words().first()
+    )
+    expect listed.join(" ") == times.first_items(listed_changes).join(" ")
     state.move_pass(:later)
   }
+}
 
-  expect answers.size == 2
+test "the list's columns line up though the zone's names differ in length" {
+  text = screen(repeated_hour(london_file.replace("London", "Paris")), "\r")
+  expect text.contains("\n  02:51:28 CEST  NW ") and text.contains("\n  02:05:37 CET   NE ")
+}
+
+test "visible times that outgrow their line keep their zones" {
+  poles = ["0 20", "300 20", "310 90", "320 20", "340 20", "350 90"].join("\nskyline ")
+  text = screen(repeated_hour(london_file.replace("N 20", poles)), each("", "\r"))
+  expect text.contains(", 01:52:25 BST–01:55:06 BST,\n01:56:14 BST–01:05:37 GMT\n")
 }

@@ -49,3 +49,9 @@ pub fn pass_after(earliest: Str, file: Str, date: Str) -> App {
   while state.arc() is some(pass) and pass.span.start < at(earliest) { state.move_pass(:later) }
   state
 }
+
+// Selects the first pass of the hour that London's clocks repeat, or the first after it.
+pub fn repeated_hour(file: Str) -> App { pass_after("2027-10-31T00:00:00Z", file, "2027-10-30") }
+
+// The most of a pass's changes that are listed under its arc at once.
+pub const listed_changes = 8

@@ -1,4 +1,4 @@
-// Reads written times back, as someone with the yard's clocks would.
+// Reads times as someone with the yard's clocks would, and shares no code with src/times.stet.
 import time
 import ../clock { Span, day }
 import ../yard { Yard }
@@ -86,4 +86,10 @@ pub fn read_amount(mark: Str) -> Int {
 pub fn on_clock(home: Yard, second: Int) -> Int {
   shown = home.zone.to_local(Moment.from_seconds(second)).time
   3600 * shown.hour + 60 * shown.minute + shown.second
+}
+
+// Denver's clocks are seven hours behind UTC in winter.
+pub fn denver_time(second: Int) -> Text {
+  local = second - 7 * 3600
+  [local / 3600 % 24, local / 60 % 60, local % 60].map(part => part.zero_pad(2)).join(":")
 }
