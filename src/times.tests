@@ -1,6 +1,5 @@
 import ./app { App }
 import ./arc { Arc }
-import ./clock { day }
 import ./helpers/samples { crowded_yard, far_file, london_file, midnight_file, month_of }
 import ./helpers/screens { listed_changes, pass_after, repeated_hour, right, screen }
 import ./helpers/time_reader { Written, find_times }
@@ -111,27 +110,6 @@ test "each time given for a pass can mean only one second, however the clocks ch
   expect answers.size == 2
 }
 
-// Returns the seconds that the times in `text` stand for, to a reader whose clocks show UTC. One
-// with no day in front of it is taken to be in `night`.
-fn read_times(text: Str, night: Span) -> List<Int> {
-  words = text.split_in(ascii_set(" ,\n")).flat_map(word => word.split_text("–").list())
-  var seconds = List<Int>()
-  for index, word in words {
-    in_day = (time.parse("1970-01-01T{word}Z") else continue).seconds()
-    weekday = ["Thu", "Fri", "Sat", "Sun", "Mon", "Tue", "Wed"].find(words[index - 1])
-    seconds.push(
-      if weekday is some(days) {
-        earliest = night.start - 3 * day
-        earliest + (days * day + in_day - earliest).floor_mod(7 * day)
-      } else {
-        night.start + (in_day - night.start).floor_mod(day)
-      }
-    )
-  }
-
-  seconds
-}
-
 test "every time on the screen is read as the second that it stands for, however long the pass" {
   set_time_limit(120s)
   (place, altitude) = each(("51.5", "384000"), ("69.6", "20200"), ("-40", "90000"), ("80", "9000"))
@@ -141,8 +119,15 @@ test "every time on the screen is read as the second that it stands for, however
   for _ in 0..30 {
     (pass, night) = (state.arc() else panic("it has passes"), state.night().span)
     moments = pass.changes.map(change => change.second)
-    read = read_times(screen(state, "\r", (200, 40)), night)
-    expect read.all(second => moments.has(second) or second == night.start)
+    written = screen(state, "\r", (200, 40)).lines().flat_map(find_times)
+    read = written.map(one => {
+      [second] = one.meanings(state.month.yard, night) else panic("{one} isn't just one second")
+
+      // The night can cut a visible part where nothing changes.
+      expect moments.has(second) or second == if one.is_end { night.end } else { night.start }
+      second
+    })
+
     expect moments.first_items(listed_changes).all(second => read.has(second))
 
     if pass.is_whole and pass.span.has(night.start) { count_at_noon += 1 }
