@@ -1,10 +1,6 @@
-// These tests run the real main on a fake terminal. Time is simulated, so waiting takes no time.
 import random
-import sockets { FakeSignals }
-import system { FakeDisk, FakeEnv, FakeLog, FakeStdin, FakeStdout }
 import time
 import tzdata
-import unix { FakeTerminal }
 import extra/tui
 import ./helpers/samples {
   backyard_file, followed_file, january_15, january_16, midnight_file, moved, sets_file, with_lines,
@@ -12,19 +8,9 @@ import ./helpers/samples {
 }
 import ./helpers/values { at }
 
-fn disk_with_yard() -> FakeDisk {
-  var disk = FakeDisk.new()
-  disk.files["yard.txt"] = copy midnight_file.bytes
-  disk
-}
+with main
 
-with Env = FakeEnv { vars: Map(), arguments: ["yard.txt", "--from", "2027-03-20"] },
-  Fs, Disk = disk_with_yard(),
-  Log = FakeLog.new(),
-  Signals = FakeSignals.new(),
-  Stdin = FakeStdin { input: [], stays_open: true },
-  Stdout, Console = FakeStdout.new(),
-  Terminal = FakeTerminal.new()
+const with_download = "--elements sets.txt --from 2027-01-06"
 
 test "q quits, and the terminal is put back" {
   // If the q were lost, the program would rightly keep running.
@@ -92,18 +78,6 @@ test "a first night that's off the calendar is refused" {
   expect main() == 2
 }
 
-// Runs the program on this yard and download, and quits if it opens the screen.
-fn follow(yard_text: Str, sets: Str, options: Str = "--elements sets.txt --from 2027-01-06") -> u8 {
-  run_as_written()
-  Fs.files["yard.txt"] = copy yard_text.bytes
-  Fs.files["sets.txt"] = copy sets.bytes
-  Env.arguments = "yard.txt {options}".words().map(word => "{word}")
-  Stdin.after(2s, "q")
-  code = main()
-  expect Stdout.out.is_empty() == (code != 0)
-  code
-}
-
 test "the ISS follows its latest set, however the download and its number are given" {
   lines = sets_file.lines()
   swapped = (lines[..1] + lines[3..5] + lines[1..3] + lines[5..]).join("\n")
@@ -117,8 +91,7 @@ test "the ISS follows its latest set, however the download and its number are gi
   )
   Fs.files["new.txt"] = lines[..3].join("\n").into_bytes()
   Stdin.after(1s, "sv")
-  options = "--elements sets.txt --from 2027-01-06 {more}"
-  expect follow(followed_file.replace("25544", number), sets, options) == 0
+  expect run(followed_file.replace("25544", number), "{with_download} {more}", sets) == 0
 
   var pane = tui.Pane.new(80, 24, 0)
   _ = pane.push(Stdout.out.cut_bytes("\x1b[?1049l").0)  // That would put the terminal back.
@@ -128,7 +101,7 @@ test "the ISS follows its latest set, however the download and its number are gi
 }
 
 test "a month may start 30 days from a set's epoch" {
-  expect follow(followed_file, sets_file, "--elements sets.txt --from 2027-01-31") == 0
+  expect run(followed_file, "--elements sets.txt --from 2027-01-31") == 0
 }
 
 test "a later month, or tonight's if that's later, needs a newer set" {
@@ -138,7 +111,7 @@ test "a later month, or tonight's if that's later, needs a newer set" {
   )
   envisat =
     followed_file.replace("satellite ISS ", if option == "" { "#" } else { "satellite ISS " })
-  expect follow(envisat, sets_file, "--elements sets.txt {option}") == 1
+  expect run(envisat, "--elements sets.txt {option}") == 1
   expect Log.lines == [
     "passes: sets.txt: line 7: this set's epoch, 2027-01-01, is {apart}, so Envisat needs a set from nearer that date",
   ]
@@ -150,12 +123,12 @@ test "a satellite that can't be followed is reported with the file and the line 
     ("satellite Lost catalog=99999", "yard.txt: line 30: no download has a set for 99999"),
     ("dark 6", "yard.txt: line 30: dark is given twice"),
   )
-  expect follow(followed_file + line, sets_file) == 1
+  expect run(followed_file + line, with_download) == 1
   expect Log.lines.size == 1 and Log.lines[0].starts_with("passes: {message}")
 }
 
 test "a followed satellite needs a download" {
-  expect follow(followed_file, sets_file, "--from 2027-01-06") == 1
+  expect run(followed_file, "--from 2027-01-06") == 1
   expect Log.lines
     == ["passes: yard.txt: line 28: no download has a set for 25544, so name one with --elements"]
 }
@@ -166,32 +139,24 @@ test "a damaged download is reported, even if the damage is in a set that isn't 
     (sets_file.lines()[..10].join("\n"), "line 10: the line has no partner"),
     ("", "it has no element sets"),
   )
-  expect follow(each(followed_file, midnight_file), sets) == 1
+  expect run(each(followed_file, midnight_file), with_download, sets) == 1
   expect Log.lines.size == 1 and Log.lines[0].starts_with("passes: sets.txt: {message}")
 }
 
 test "a missing download is reported" {
-  expect follow(followed_file, sets_file, "--elements sets.txt --elements other.txt") == 1
+  expect run(followed_file, "--elements sets.txt --elements other.txt") == 1
   expect Log.lines.any(line => line.contains("other.txt") and line.contains("no such file"))
 }
 
-// Runs the program on this yard and the example's download, with no terminal.
-fn run_in_pipe(yard_text: Str, options: Str) -> u8 {
-  run_as_written()
-  Terminal.attached = false
-  Fs.files["yard.txt"] = copy yard_text.bytes
-  Fs.files["sets.txt"] = copy sets_file.bytes
-  Env.arguments = "yard.txt {options}".words().map(word => "{word}")
-  main()
-}
-
 test "--list needs no terminal, and prints nothing but the list" {
-  expect run_in_pipe(backyard_file, "--from 2027-01-15 --list 2") == 0 and Log.lines.is_empty()
+  Terminal.attached = false
+  expect run(backyard_file, "--from 2027-01-15 --list 2") == 0 and Log.lines.is_empty()
   expect Stdout.out.utf8() == january_15 + january_16
 }
 
 test "--list works with a download" {
-  expect run_in_pipe(followed_file, "--elements sets.txt --from 2027-01-06 --list 1") == 0
+  Terminal.attached = false
+  expect run(followed_file, "{with_download} --list 1") == 0
   expect Stdout.out.utf8() == "Night of Wed  6 Jan\n  17:39:21–17:40:36  WNW 10° to NW  15°  ISS\n"
 }
 
@@ -203,7 +168,8 @@ test "--list starts tonight, and leaves a terminal alone" {
 }
 
 test "--list takes only a whole number from 1 to 31" {
-  expect run_in_pipe(backyard_file, "--list {each("0", "32", "1.5", "-1", "two", "")}") == 2
+  Terminal.attached = false
+  expect run(backyard_file, "--list {each("0", "32", "1.5", "-1", "two", "")}") == 2
   expect Stdout.out.is_empty() and Log.lines.any(line => line.contains("--list"))
 }
 
@@ -212,22 +178,9 @@ test "a mistake in the yard's file or a download is reported in place of the lis
     (backyard_file.replace("America/Denver", "Nowhere"), "", "line 3: expected a time zone"),
     (followed_file, "--elements sets.txt --from 2027-02-01", "sets.txt: line 7: this set's epoch"),
   )
-  expect run_in_pipe(file, "--list 1 {options}") == 1 and Stdout.out.is_empty()
+  Terminal.attached = false
+  expect run(file, "--list 1 {options}") == 1 and Stdout.out.is_empty()
   expect Log.lines.size == 1 and Log.lines[0].starts_with("passes: {message}")
-}
-
-// Returns the mistake that stops the program, which has to be the same with --list or without.
-fn refusal(yard_text: Str, first: Str = "2027-01-15") -> Text {
-  expect run_in_pipe(yard_text, "--from {first} --list 1") == 1
-  expect run_in_pipe(yard_text, "--from {first}") == 1
-  expect Stdout.out.is_empty() and Log.lines.size == 2 and Log.lines[0] == Log.lines[1]
-  Log.lines[0]
-}
-
-// Returns what's listed for the night of 15 January.
-fn one_night(yard_text: Str) -> Text {
-  expect run_in_pipe(yard_text, "--from 2027-01-15 --list 1") == 0 and Log.lines.is_empty()
-  replace(edit Stdout.out, []).into_text() else panic("the list is text")
 }
 
 test "a location that's far from its zone is refused" {
@@ -370,7 +323,7 @@ test "a bad line is reported first, then the skyline's order, a missing line, an
 
 test "the clocks are checked before a set's date" {
   file = followed_file.replace("-105.270", "105.270")
-  expect follow(file, sets_file, "--elements sets.txt --from 2027-02-01") == 1
+  expect run(file, "--elements sets.txt --from 2027-02-01") == 1
   expect Log.lines.size == 1
     and Log.lines[0].starts_with("passes: yard.txt: line 2: the clocks in America/Denver are more")
 }
