@@ -46,3 +46,10 @@ pub fn one_night(yard_text: Str) -> Text {
   expect run(yard_text, "--from 2027-01-15 --list 1") == 0 and Log.lines.is_empty()
   replace(edit Stdout.out, []).into_text() else panic("the list is text")
 }
+
+// Reads and checks the yard as the program does, but doesn't search its month.
+pub fn load_only(yard_text: Str, first: Str) {
+  Fs.files["yard.txt"] = copy yard_text.bytes
+  Env.arguments = ["yard.txt", "--from", "{first}"]
+  _ = load(cli.read<Options>("passes"))
+}

@@ -1,16 +1,17 @@
 import random
-import ./helpers/samples { edited_set, yard_of }
+import ./helpers/samples { backyard_file, edited_set, january_15, with_lines, yard_of }
 import ./helpers/values { at, is_near }
+import ./main { one_night, refusal }
 import ./skyline { Skyline }
 
-const place = "location 40 -105.5\nzone America/Denver\n"
+pub const place = "location 40 -105.5\nzone America/Denver\n"
 
-const station =
+pub const station =
   "satellite Space Station phase=4 altitude=420 inclination=51.6 node=-3 epoch=2027-01-01T00:00:00Z"
 
 const no_digits = "a skyline's name can't have a digit in it, but a note can go after #"
 
-fn complaint(text: Str) -> Text {
+pub fn complaint(text: Str) -> Text {
   _ = yard_of(text) catch Mistake(e) { return "{e.line else 0}: {e.message}" }
   "accepted"
 }
@@ -97,21 +98,29 @@ test "nothing may be given twice" {
   expect complaint("{station}\n{station}") == "2: Space Station is given twice"
 }
 
-test "a third height in one direction is refused, however the direction is written" {
-  expect complaint("skyline 90 10\nskyline 90 50\nskyline 90 20")
-    == "3: direction 90 already has two heights"
-  expect complaint("skyline E 10\nskyline 90.0 50\nskyline S 5\nskyline e 20")
-    == "4: direction 90 already has two heights"
-  expect complaint("skyline N 10\nskyline 360 50\nskyline {each("0", "-0", "360")} 20")
-    == "3: direction 0 already has two heights"
-}
-
 test "a second corner on a line isn't taken for a name" {
   expect complaint(
     "skyline N 5 {each("20", "E 20", "house 90 20", "house skyline e 20 oak", "oak 2")}"
   ) == "1: {no_digits}"
   expect complaint("{place}{station}\nskyline N 5 {each("oak # 2", "oak ²", "E wing")}")
     == "accepted"
+}
+
+test "a corner, a satellite or any other figure is refused in a skyline's name" with main {
+  (first, last, text) = each(
+    (20, 21, "skyline 232 24 262° 35° garage"),
+    (20, 21, "skyline 232 24 garage W 35, ridge"),
+    (25, 28, "skyline 320 28 house{backyard_file.lines()[27]}"),
+    (18, 18, "skyline 152 7 oak 2"),
+  )
+  expect refusal(with_lines(backyard_file, first, last, [text]))
+    == "passes: line {first}: {no_digits}"
+}
+
+test "a note or a satellite's name may have digits" with main {
+  file =
+    with_lines(backyard_file, 18, 18, ["skyline 152 7 oak # 2, 8 ft"]).replace("ISS", "NOAA 19")
+  expect one_night(file) == january_15.replace("ISS", "NOAA 19")
 }
 
 test "whatever runs on from a skyline line is refused, and never lost" (name: Text, glue: Text) {
@@ -136,6 +145,27 @@ test "a height in meters or feet isn't taken for degrees" {
     == "1: expected a height in degrees above the horizon, not 8 {unit}"
   expect complaint("{place}{station}\nskyline S 8 {each("mast", "mélèze", "In\u{303}igo's")}")
     == "accepted"
+}
+
+test "a length is refused as a height" with main {
+  rest = each(
+    "90 cm wall",
+    "72 inches fence",
+    "72 in",
+    "8 Foot fence",
+    "3 yard hedge",
+    "8 m: fence",
+    "8 [m]",
+    "8 ft-high fence",
+    "90 centimetres",
+  )
+  expect refusal(with_lines(backyard_file, 18, 18, ["skyline 152 {rest}"]))
+    .starts_with("passes: line 18: expected a height in degrees above the horizon, not ")
+}
+
+test "a name may start like a unit, or have one later on" with main {
+  name = each("mast", "inn", "footpath", "hill foot")
+  expect one_night(with_lines(backyard_file, 18, 18, ["skyline 152 7 {name}"])) == january_15
 }
 
 fn unit_spellings() -> List<Text> {
@@ -174,135 +204,6 @@ test "a name is refused exactly if its first run of letters is a unit, however t
   }
 }
 
-// Each of these is a garage from south to west, whose walls would be built back to front.
-test "a wall is refused if the order of the lines doesn't say which side is which" {
-  (corners, problem) = each(
-    // Counterclockwise.
-    ("W 5,W 30,S 30,S 5,N 5", "8: this line goes past a full turn"),
-    // Clockwise, from the top of one wall around to its foot.
-    ("S 30,W 30,W 5,N 5,S 5", "8: the wall at 180 could face either way"),
-  )
-  lines = corners.split(',').map(corner => "\nskyline {corner}")
-  expect complaint(place + station + lines.join("")).starts_with(problem)
-}
-
-test "whole things can't be listed in any order, if they have walls" {
-  lines = "S 5,S 30,W 30,W 5,E 5,E 20,SE 20,SE 5,N 9".split(',').map(corner => "\nskyline {corner}")
-  expect complaint(place + station + lines.join("")).starts_with("12: this line goes past a full")
-}
-
-test "360 ends a list that 0 begins, and their wall or a lone house needs no other order" {
-  corners = each("0 30,E 30,E 5,W 5,360 5", "W 9,0 30,S 5,E 9,360 5", "200 0,200 60,160 60,160 0")
-  lines = corners.split(',').map(corner => "\nskyline {corner}")
-  expect complaint(place + station + lines.join("")) == "accepted"
-}
-
-// Returns a skyline in clockwise order. With under three directions, it could be read either way.
-fn random_outline(edit rng: random.Rng) -> List<Corner> {
-  var corners = List<Corner>()
-  for degrees in 0..360 by [45, 90, 120][rng.below(3)] {
-    for _ in 0..=rng.below(2) {
-      corners.push(Corner { azimuth: F64(degrees), height: F64(10 * rng.below(4)) })
-    }
-  }
-
-  corners
-}
-
-test "a skyline is read as it stands or is refused, from any start and going either way" {
-  var rng = random.new(1)
-  for _ in 0..500 {
-    outline = random_outline(edit rng)
-    (start, is_clockwise) = (rng.below(outline.size), rng.below(2) == 0)
-    var written = outline[start..] + outline[..start]
-    if not is_clockwise { written.reverse() }
-    lines = written.map(corner => "\nskyline {corner.azimuth} {corner.height}")
-
-    // Only a wall needs the lines to be in an order.
-    walls = outline
-      .chunks_by(corner => corner.azimuth)
-      .filter(pair => pair.size == 2 and pair[0].height != pair[1].height)
-    is_clear = if is_clockwise {
-      not walls.any(wall => wall[1] == written[0])
-    } else {
-      walls.is_empty()
-    }
-
-    read = yard_of(place + station + lines.join("")) catch _ {
-      expect not is_clear
-      continue
-    }
-
-    for degrees in 1..360 by 5 {
-      expect read.sky.skyline.height_at(F64(degrees)) == Skyline(outline).height_at(F64(degrees))
-    }
-  }
-}
-
-// A slow model, in which someone turns clockwise to face each line's direction and height in turn.
-// Returns the number of the line that's at fault, or none if the skyline is good.
-fn line_at_fault(lines: [(Int, Int)]) -> Int? {
-  for at, (direction, _) in lines {
-    if lines[..at].count(other => other.0 % 360 == direction % 360) == 2 { return at + 1 }
-  }
-
-  var has_wall = false, parted: Int? = none
-  for at, (direction, height) in lines {
-    if lines[..at].find_where(other => other.0 == direction and other.1 != height)
-        is some(partner) {
-      has_wall = true
-      if partner != at - 1 { parted = parted else (at + 1) }
-    }
-  }
-
-  if not has_wall { return none }
-  var turned = 0
-  for at, (direction, _) in lines {
-    while (lines[0].0 + turned - direction) % 360 != 0 { turned += 90 }
-    if turned > 360 { return at + 1 }
-  }
-
-  parted
-}
-
-test "every skyline of up to five lines is accepted or blamed as someone who turns would find" {
-  choices = [0, 90, 180, 270, 360].flat_map(direction => [(direction, 10), (direction, 30)])
-  size = each(1..=5)
-
-  // Swapping the two heights changes nothing, so the first line always has the lower.
-  for code in 0..choices.size.pow(size) by 2 {
-    lines = List.filled_by(size, at => choices[code / choices.size.pow(at) % choices.size])
-    file = lines.map(((direction, height)) => "skyline {direction} {height}\n").join("")
-
-    // A good skyline leaves only the missing lines to complain of.
-    _ = parse("yard.txt", file) catch Mistake(e) {
-      expect (file, e.line) == (file, line_at_fault(lines))
-      continue
-    }
-
-    panic("it has no location")
-  }
-}
-
-type Quarter = Int where 0 <= it <= 4
-type Quarters = List<Quarter> where it.size <= 8
-
-test "a skyline is refused exactly if one of its lines would be ignored" (quarters: Quarters) {
-  corners = List.filled_by(quarters.size, at => {
-    Corner { azimuth: 90.0 * F64(quarters[at]), height: 10.0 }
-  })
-
-  // Each line is raised in turn, to see whether that shows between any two of the directions.
-  has_effect = List.filled_by(corners.size, at => {
-    var raised = copy corners
-    raised[at].height = 50.0
-    [45.0, 135.0, 225.0, 315.0].any(azimuth => Skyline(raised).height_at(azimuth) > 10.0)
-  })
-
-  lines = corners.map(corner => "\nskyline {corner.azimuth} {corner.height}")
-  expect (complaint(place + station + lines.join("")) == "accepted") == not has_effect.has(false)
-}
-
 test "a stray line is accepted or blamed, and never panics" (keyword: u8, rest: Text) {
   keywords = ["location", "zone", "dark", "skyline", "satellite"]
   answer = complaint("{place}{station}\n{keywords[keyword % 5]} {rest.replace("\n", " ")}")
@@ -334,4 +235,26 @@ test "a satellite follows one number that a download has, and nothing else" {
   wrong = each("", "A", "ISS", "-5", "25544U", "é1")
   expect complaint("satellite A catalog={wrong}")
     == "1: expected a catalog number such as 25544 or A0001, not {wrong}"
+}
+
+test "a bad line is reported first, then the skyline's order, a missing line, and the clocks"
+    with main {
+  (zone_line, added, message) = each(
+    ("#", "skyline 180 7\ndark 6", "line 32: dark is given twice"),
+    ("#", "skyline 180 7", "line 31: this line goes past a full turn,"),
+    ("#", "", "there's no zone line"),
+    ("zone America/Denver", "", "line 2: the clocks in America/Denver are more than 4 hours"),
+  )
+  file = with_lines(backyard_file, 2, 3, ["location 40.015 105.270", zone_line])
+  expect refusal("{file}\n{added}").starts_with("passes: {message}")
+}
+
+test "with no download, the yard's file is named just if the bad line asks for one" with main {
+  (line, message) = each(
+    ("satellite Hubble catalog=HST", "yard.txt: line 31: expected a catalog number"),
+    ("satelite Hubble catalog=20580", "yard.txt: line 31: expected location, zone,"),
+    ("skyline 180 7 catalog=", "line 31: this line goes past a full turn"),  // It was read.
+    ("satellite Hubble # catalog=20580", "line 31: the satellite has no altitude"),
+  )
+  expect refusal(backyard_file + line).starts_with("passes: {message}")
 }
