@@ -98,28 +98,24 @@ test "nothing may be given twice" {
   expect complaint("{station}\n{station}") == "2: Space Station is given twice"
 }
 
-test "a second corner on a line isn't taken for a name" {
-  expect complaint(
-    "skyline N 5 {each("20", "E 20", "house 90 20", "house skyline e 20 oak", "oak 2")}"
-  ) == "1: {no_digits}"
-  expect complaint("{place}{station}\nskyline N 5 {each("oak # 2", "oak ²", "E wing")}")
-    == "accepted"
-}
-
 test "a corner, a satellite or any other figure is refused in a skyline's name" with main {
   (first, last, text) = each(
     (20, 21, "skyline 232 24 262° 35° garage"),
     (20, 21, "skyline 232 24 garage W 35, ridge"),
     (25, 28, "skyline 320 28 house{backyard_file.lines()[27]}"),
     (18, 18, "skyline 152 7 oak 2"),
+    (7, 7, "skyline N 5 20"),
+    (7, 7, "skyline N 5 E 20"),
+    (7, 7, "skyline N 5 house 90 20"),
+    (7, 7, "skyline N 5 house skyline e 20 oak"),
   )
   expect refusal(with_lines(backyard_file, first, last, [text]))
     == "passes: line {first}: {no_digits}"
 }
 
-test "a note or a satellite's name may have digits" with main {
-  file =
-    with_lines(backyard_file, 18, 18, ["skyline 152 7 oak # 2, 8 ft"]).replace("ISS", "NOAA 19")
+test "a note or a satellite may have digits, and a name may start like a corner" with main {
+  name = each("oak # 2, 8 ft", "oak # 2", "oak ²", "E wing")
+  file = with_lines(backyard_file, 18, 18, ["skyline 152 7 {name}"]).replace("ISS", "NOAA 19")
   expect one_night(file) == january_15.replace("ISS", "NOAA 19")
 }
 
@@ -139,32 +135,36 @@ test "whatever runs on from a skyline line is refused, and never lost" (name: Te
   expect complaint("{place}{station}\n{line}").starts_with("4: ")
 }
 
-test "a height in meters or feet isn't taken for degrees" {
-  unit = each("m", "M", "meters", "metres", "ft", "ft.", "feet", "Feet,", "yards", "yard", "foot")
-  expect complaint("skyline S 8 {unit}{each("", " garage")}")
-    == "1: expected a height in degrees above the horizon, not 8 {unit}"
-  expect complaint("{place}{station}\nskyline S 8 {each("mast", "mélèze", "In\u{303}igo's")}")
-    == "accepted"
-}
-
 test "a length is refused as a height" with main {
-  rest = each(
-    "90 cm wall",
-    "72 inches fence",
-    "72 in",
-    "8 Foot fence",
-    "3 yard hedge",
-    "8 m: fence",
-    "8 [m]",
-    "8 ft-high fence",
+  length = each(
+    "90 cm",
     "90 centimetres",
+    "72 inches",
+    "72 in",
+    "3 yard",
+    "8 yard",
+    "8 yards",
+    "8 m",
+    "8 M",
+    "8 meters",
+    "8 metres",
+    "8 m:",
+    "8 [m]",
+    "8 ft",
+    "8 ft.",
+    "8 ft-high",
+    "8 foot",
+    "8 Foot",
+    "8 feet",
+    "8 Feet,",
   )
-  expect refusal(with_lines(backyard_file, 18, 18, ["skyline 152 {rest}"]))
-    .starts_with("passes: line 18: expected a height in degrees above the horizon, not ")
+  name = each("", " garage", " wall", " fence", " hedge")
+  expect refusal(with_lines(backyard_file, 18, 18, ["skyline 152 {length}{name}"]))
+    == "passes: line 18: expected a height in degrees above the horizon, not {length}"
 }
 
 test "a name may start like a unit, or have one later on" with main {
-  name = each("mast", "inn", "footpath", "hill foot")
+  name = each("mast", "inn", "footpath", "hill foot", "mélèze", "In\u{303}igo's")
   expect one_night(with_lines(backyard_file, 18, 18, ["skyline 152 7 {name}"])) == january_15
 }
 
