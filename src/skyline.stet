@@ -8,8 +8,9 @@ pub data Corner { azimuth: F64, height: F64, label: Text = "" }
 pub type Skyline { pub readonly corners: List<Corner> }
 
 // Corners that share a direction keep their order, and make an upright wall.
-pub fn Skyline.new(corners: [Corner]) -> Skyline {
-  Skyline { corners: corners.sorted_by(corner => corner.azimuth) }
+pub fn Skyline.new(take corners: List<Corner>) -> Skyline {
+  corners.sort_by(corner => corner.azimuth)
+  Skyline { corners }
 }
 
 pub fn Skyline.height_at(self, direction: F64) -> F64 {
