@@ -24,7 +24,6 @@ None.
 
 ### The yard's file
 - The yard is at sea level. With no skyline lines, its horizon is open.
-- The sky is dark enough once the Sun is 6° below the horizon, unless the file gives another depth.
 - A direction can have two heights, and a third is a mistake. Two equal heights aren't a wall. 0 and 360 are one direction, so a step between them is no turn, and a list may end in the direction that it began. If a list both goes past a full turn and parts a wall's two lines, the line that's named is the one that goes past the turn.
 - A letter of any script continues a skyline name's first run of letters, so "mélèze" doesn't start with the unit m.
 - UTC suits any yard under its other names too, such as Etc/UTC. A zone that only agrees with it, such as GMT, is checked like any other.
